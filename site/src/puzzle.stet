@@ -1,0 +1,58 @@
+// Dealing a log. The dealer proposes loadings at random, and one is used only if its pegs tell it
+// apart from every other loading that its clue allows.
+import random
+import ./caber { Peg }
+import ./clue { Clue }
+import ./loading { Loading }
+
+// Two times are told apart if they differ by this many milliseconds, which is easy to see on a
+// stopwatch that shows thousandths.
+const clear_difference = 10
+
+// A level's clue gives one of its `totals` as the weight of the lead, or keeps that secret if it
+// has none.
+pub table Level | title: Str | plugs: Int | totals: [Int] {
+  novice        | "Novice"   | 1          | []
+  amateur       | "Amateur"  | 2          | [7, 8, 9, 10, 11, 12, 13, 14, 15]
+  open          | "Open"     | 2          | []
+  champion      | "Champion" | 3          | [12, 13, 14, 15, 16, 17, 18, 19, 20, 21]
+}
+
+pub type Puzzle { pub readonly clue: Clue, pub readonly hidden: Loading }
+  claim @clue.allows(@hidden)
+  // Every other allowed loading is at least a hundredth of a second out, from some peg.
+  claim every other: Loading {
+    if @clue.allows(other) and other != @hidden {
+      any peg in Peg.all {
+        (caber.time(@hidden, peg) - caber.time(other, peg)).abs() >= 10
+      }
+    }
+  }
+
+fn are_told_apart(one: Loading, other: Loading) -> Bool {
+  Peg.all.any(peg => (caber.time(one, peg) - caber.time(other, peg)).abs() >= clear_difference)
+}
+
+// Makes a puzzle of the first of the proposals that's fair.
+pub fn first_fair(clue: Clue, proposals: [Loading]) -> Puzzle? {
+  claim if result is some(puzzle) { puzzle.clue == clue and proposals.has(puzzle.hidden) }
+
+  allowed = clue.loadings()
+  for hidden in proposals {
+    if clue.allows(hidden)
+        and allowed.all(other => other == hidden or are_told_apart(hidden, other)) {
+      return Puzzle { clue, hidden }
+    }
+  }
+
+  none
+}
+
+// A level and a number always give the same log, so friends can compare notes.
+pub fn deal(level: Level, number: Int) -> Puzzle {
+  var rng = random.stream(number, Int(level))
+  clue = Clue { plugs: level.plugs, lead: rng.choice(level.totals) }
+  var proposals = clue.loadings()
+  rng.shuffle(edit proposals)
+  first_fair(clue, proposals) else panic("every level's clues allow a fair loading")
+}
