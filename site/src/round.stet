@@ -1,0 +1,71 @@
+// One log, from the deal to the toss.
+import ./caber { Peg }
+import ./loading { Loading, Pounds, Slot, slot_count }
+import ./puzzle { Puzzle }
+
+// `timed` has the pegs that the log has been timed from, in the order that they were used.
+pub type Round {
+  pub readonly puzzle: Puzzle,
+  pub readonly twin: Loading = loading.bare(),
+  pub readonly timed: List<Peg> = [],
+  pub readonly is_tossed: Bool = false,
+}
+  // A twin that the clue rules out might tumble just like the log, and so prove a wrong answer.
+  claim if @is_tossed { @puzzle.clue.allows(@twin) }
+
+pub fn Round.new(puzzle: Puzzle) -> Round { Round { puzzle } }
+
+// Puts a plug in one of the twin's slots, in place of whatever was there. 0 empties the slot.
+pub fn Round.set_plug(edit self, slot: Slot, pounds: Pounds) {
+  claim if old @is_tossed { identical(self, old self) } else { @twin[slot] == pounds }
+  claim every other in 0..slot_count { other == slot or @twin[other] == old @twin[other] }
+  claim identical(self, Round { ..old self, twin: @twin })
+
+  if not @is_tossed { @twin[slot] = pounds }
+}
+
+pub fn Round.record_time(edit self, peg: Peg) {
+  claim if old @is_tossed or old @timed.has(peg) {
+    identical(self, old self)
+  } else {
+    identical(self, Round { ..old self, timed: old @timed + [peg] })
+  }
+
+  if not @is_tossed and not @timed.has(peg) { @timed.push(peg) }
+}
+
+pub fn Round.can_toss(self) -> Bool { not @is_tossed and @puzzle.clue.allows(@twin) }
+
+pub fn Round.toss(edit self) {
+  claim @is_tossed == (old @is_tossed or @puzzle.clue.allows(@twin))
+  claim identical(self, Round { ..old self, is_tossed: @is_tossed })
+
+  if @can_toss() { @is_tossed = true }
+}
+
+pub fn Round.is_won(self) -> Bool { @is_tossed and @twin == @puzzle.hidden }
+
+// Whether a loading swings in the log's own time from each of these pegs.
+pub fn keeps_time(puzzle: Puzzle, timed: [Peg], guess: Loading) -> Bool {
+  timed.all(peg => caber.time(guess, peg) == caber.time(puzzle.hidden, peg))
+}
+
+// The loadings that neither the clue nor the times from these pegs have ruled out.
+pub fn suspects(puzzle: Puzzle, timed: [Peg]) -> List<Loading> {
+  claim every guess: Loading {
+    result.has(guess) == (puzzle.clue.allows(guess) and keeps_time(puzzle, timed, guess))
+  }
+
+  // The evidence never rules out the truth.
+  claim result.has(puzzle.hidden)
+
+  puzzle.clue.loadings().filter(guess => keeps_time(puzzle, timed, guess))
+}
+
+// Nobody who has done all that can be done loses, and nobody wins against the evidence.
+pub proof fn the_toss_is_fair(round: Round) {
+  require round.is_tossed
+  claim round.is_won() == every peg in Peg.all {
+    caber.time(round.twin, peg) == caber.time(round.puzzle.hidden, peg)
+  }
+}
