@@ -1,9 +1,10 @@
 // Dealing a log. The dealer proposes loadings at random, and one is used only if its pegs tell it
-// apart from every other loading that its clue allows.
+// apart from every other loading that its clue allows, and its toss would show each of them up.
 import random
 import ./caber { Peg }
 import ./clue { Clue }
 import ./loading { Loading }
+import ./toss
 
 // Two times are told apart if they differ by this many milliseconds, which is easy to see on a
 // stopwatch that shows thousandths.
@@ -39,10 +40,10 @@ pub fn first_fair(clue: Clue, proposals: [Loading]) -> Puzzle? {
 
   allowed = clue.loadings()
   for hidden in proposals {
-    if clue.allows(hidden)
-        and allowed.all(other => other == hidden or are_told_apart(hidden, other)) {
-      return Puzzle { clue, hidden }
-    }
+    if not clue.allows(hidden) { continue }
+    if not allowed.all(other => other == hidden or are_told_apart(hidden, other)) { continue }
+    rivals = allowed.filter(other => other != hidden).map(caber.body_of)
+    if toss.parts_from_all(caber.body_of(hidden), rivals) { return Puzzle { clue, hidden } }
   }
 
   none

@@ -34,3 +34,26 @@ test "each level deals varied logs of its own kind" {
   expect puzzles.all(puzzle => loading.plug_count(puzzle.hidden) == level.plugs)
   expect puzzles.all(puzzle => (puzzle.clue.lead is none) == (level is :novice | :open))
 }
+
+// This follows every rival to the end of its flight, where the dealer takes a shortcut.
+fn narrowest_parting(clue: Clue, hidden: Loading) -> F64 {
+  heave = toss.perfect_heave(caber.body_of(hidden))
+  own = toss.flight(caber.body_of(hidden), heave)
+  rivals = clue.loadings().filter(other => other != hidden)
+  gaps = rivals.map(rival => toss.widest_gap(own, toss.flight(caber.body_of(rival), heave)))
+  gaps.min() else panic("a clue allows more than one loading")
+}
+
+test "every wrong answer parts from a dealt log by two feet or more" {
+  set_time_limit(120s)
+  dealt = deal(each(Level.all), each(1..=10))
+  expect narrowest_parting(dealt.clue, dealt.hidden) >= 24.0
+}
+
+test "a log isn't dealt if a wrong answer would tumble within inches of it" {
+  clue = Clue { plugs: 2 }
+  hidden: Loading = [2, 7, 0, 0, 0, 0, 0, 0, 0]
+  expect clue.loadings().all(other => other == hidden or are_told_apart(hidden, other))
+  expect narrowest_parting(clue, hidden) < 6.0
+  expect first_fair(clue, [hidden]) is none
+}

@@ -145,3 +145,17 @@ pub fn widest_gap(one: Flight, other: Flight) -> F64 {
 
   widest
 }
+
+// Two logs have parted ways for all to see once their tips are this many inches apart.
+const plain_gap = 24.0
+
+// Whether each of the rivals would part ways with this log, under the heave that's meant for it.
+pub fn parts_from_all(body: Body, rivals: [Body]) -> Bool {
+  heave = perfect_heave(body)
+  own = flight(body, heave)
+  rivals.all(rival => {
+    // A rival that doesn't teeter is soon far away, so there's no need to follow it.
+    teeters = 0.0 <= creep_squared(rival, landing(rival, heave)) <= (5.0 * wanted_creep).powi(2)
+    not teeters or widest_gap(own, flight(rival, heave)) >= plain_gap
+  })
+}
