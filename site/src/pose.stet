@@ -11,3 +11,10 @@ pub fn Pose.holding(along: F64, x: F64, y: F64, angle: F64) -> Pose {
 pub fn Pose.point(self, along: F64) -> (F64, F64) {
   (@x + along * @angle.sin(), @y + along * @angle.cos())
 }
+
+// The pose that's `share` of the way to another. The log turns about the point at `along`.
+pub fn Pose.toward(self, other: Pose, share: F64, along: F64) -> Pose {
+  ((x, y), (to_x, to_y)) = (@point(along), other.point(along))
+  angle = @angle + (other.angle - @angle) * share
+  Pose.holding(along, x + (to_x - x) * share, y + (to_y - y) * share, angle)
+}
