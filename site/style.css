@@ -4,12 +4,23 @@
 
 :root {
   --font-heading: "Iowan Old Style", "Palatino Linotype", Palatino, Georgia, "Liberation Serif", serif;
-  --paper: light-dark(#f3ecdd, #17151c);
-  --card: light-dark(#fffcf5, #232029);
-  --original: light-dark(#8a4f1c, #e3ab72);
-  --twin: light-dark(#1c6699, #7dbfec);
+  --paper: #f3ecdd;
+  --card: #fffcf5;
+  --original: #8a4f1c;
+  --twin: #1c6699;
+  --good: #1f7a3d;
   --lead: #454c57;
   --panel-padding: 1rem;
+}
+
+@media (prefers-color-scheme: dark) {
+  :root {
+    --paper: #17151c;
+    --card: #232029;
+    --original: #e3ab72;
+    --twin: #7dbfec;
+    --good: #74d494;
+  }
 }
 
 /* A peg has the same color on its button, in the notebook and on the chart. */
@@ -50,6 +61,7 @@ body { background: var(--paper) }
   flex: 1;
   display: grid;
   grid-template:
+    "clue clue clue" auto
     "swing chart notebook" minmax(19rem, 1fr)
     "swing bench verdict" auto
     / minmax(0, 10fr) minmax(0, 13fr) minmax(20rem, 9fr);
@@ -57,6 +69,9 @@ body { background: var(--paper) }
 }
 
 .swing { grid-area: swing }
+.bench { grid-area: bench }
+.notebook { grid-area: notebook }
+.clue { grid-area: clue; margin: 0; font: 1.1875rem var(--font-heading) }
 
 .panel {
   min-width: 0;

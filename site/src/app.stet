@@ -1,4 +1,8 @@
+import ./game
+import ./views/bench
+import ./views/notebook
 import ./views/swing
+import ./words
 
 view Page() {
   <div class="page">
@@ -6,7 +10,12 @@ view Page() {
       <h1>"The Loaded Caber"</h1>
     </header>
     <main class="workshop">
+      <p class="clue">
+        <strong>"This log has been doctored."</strong>" {words.clue_text(game.round.puzzle.clue)}"
+      </p>
       <swing.SwingPanel/>
+      <bench.BenchPanel/>
+      <notebook.NotebookPanel/>
     </main>
   </div>
 }

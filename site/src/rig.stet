@@ -31,6 +31,14 @@ pub fn Rig.move_to(edit self, peg: Peg?, original: Body, twin: Body) {
 
 pub fn Rig.advance(edit self, seconds: F64) { @clock += seconds }
 
+// Winds the clock back by whole swings of the original, to just after its timing. A twin that has
+// been reloaded then drifts from it afresh, and doesn't jump to wherever it would be by now.
+pub fn Rig.rewind(edit self, original: Body) {
+  peg = @peg else return
+  spare_swings = max(@swings(original).floor() - F64(timed_swings + 1), 0.0)
+  @clock -= spare_swings * F64(original.time(peg)) / F64(timed_swings) / speed_up / 1000.0
+}
+
 pub fn Rig.is_moving(self) -> Bool { @peg is not none or @clock < hoist_seconds }
 
 // The real time since the logs were let go.

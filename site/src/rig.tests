@@ -35,3 +35,11 @@ test "logs that are moved in the middle of a hoist go on from where they are" {
   after = rig.pose(:original, bare)
   expect (after.x - before.x).hypot(after.y - before.y) < 0.001 and after.angle == before.angle
 }
+
+test "rewinding doesn't move the original, or start its stopwatch again" {
+  var rig = rig_after(:c, each(0.5, 3.0, 5.0, 600.0))
+  (angle, reading) = (rig.pose(:original, bare).angle, rig.stopwatch(bare))
+  rig.rewind(bare)
+  expect rig.pose(:original, bare).angle.is_near(angle, 0.000001)
+  expect rig.stopwatch(bare) == reading and rig.swings(bare) < 5.0
+}

@@ -28,6 +28,12 @@ pub view SwingPanel() {
     }
   }
 
+  task follow_twin {
+    restart on game.twin_body
+
+    @rig.rewind(game.original_body)
+  }
+
   <section class="panel swing" aria-labelledby="swing-title">
     <header>
       <h2 id="swing-title"><b>"1"</b>"Hang it from a peg"</h2>

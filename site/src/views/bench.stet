@@ -1,0 +1,68 @@
+// The bench, where the player pours lead into the twin's slots.
+import ../caber
+import ../game
+import ../loading { Pounds, Slot, heaviest_plug }
+import ../words
+import ./log
+
+pub view BenchPanel() {
+  live twin = game.round.twin
+  live plugs = loading.plug_count(@twin)
+  live lead = loading.lead_weight(@twin)
+  live clue = game.round.puzzle.clue
+
+  <section class="panel bench" aria-labelledby="bench-title">
+    <header>
+      <h2 id="bench-title"><b>"2"</b>"Load the twin"</h2>
+      <div class="row">
+        <Tally has={@plugs} wants={@clue.plugs} label="{@plugs} of {words.plugs(@clue.plugs)}"/>
+        if @clue.lead is some(wanted) {
+          <Tally has={@lead} wants={wanted} label="{@lead} of {wanted} lb"/>
+        }
+        <button class="ghost small" disabled={@plugs == 0} on.click={game.empty_twin()}>
+          "Empty"
+        </button>
+      </div>
+    </header>
+    <div class="slots">
+      <svg viewBox="-4 -9 200 18" aria-hidden="true"><log.Wood is_twin={true}/></svg>
+      <span class="end-name tip" aria-hidden="true">"tip"</span>
+      for slot, pounds in @twin key slot { <SlotColumn slot={slot} pounds={pounds}/> }
+      <span class="end-name butt" aria-hidden="true">"butt"</span>
+    </div>
+  </section>
+}
+
+view Tally(has: Int, wants: Int, label: Str) {
+  <span class="badge tally" class.success={has == wants} class.danger={has > wants}>{label}</span>
+}
+
+// A slider lies unseen over a stack of one-pound ingots, and gives it dragging and the arrow keys.
+view SlotColumn(slot: Slot, pounds: Pounds) {
+  live number = slot + 1
+
+  <div class="slot" style.left="{F64(caber.slot_position(slot) + 4) / 2.0}%">
+    <div class="ingots">
+      for level in reverse 1..=heaviest_plug { <i class.poured={level <= pounds}></i> }
+      <input
+        type="range"
+        min="0"
+        max={heaviest_plug}
+        aria-label="Slot {@number}"
+        aria-valuetext={if pounds == 0 { "empty" } else { "{pounds} lb" }}
+        value={pounds}
+        on.input={game.set_plug(slot, value)}
+      />
+    </div>
+    <button
+      class="plain hole"
+      class.plugged={pounds > 0}
+      tabindex="-1"
+      aria-label={if pounds == 0 { "Plug slot {@number}" } else { "Unplug slot {@number}" }}
+      on.click={game.set_plug(slot, if pounds == 0 { 1 } else { 0 })}
+    >
+      if pounds == 0 { "+" } else { "{pounds}" <small>"lb"</small> }
+    </button>
+    <span class="slot-number" aria-hidden="true">"{@number}"</span>
+  </div>
+}

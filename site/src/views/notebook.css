@@ -1,0 +1,18 @@
+.notebook { display: flex; flex-direction: column; font-variant-numeric: tabular-nums }
+.notebook :global(th), .notebook :global(td) { height: auto; padding: 0.3125rem 0.375rem; white-space: nowrap }
+
+.peg-chip {
+  display: grid;
+  place-content: center;
+  width: 1.375rem;
+  height: 1.375rem;
+  border-radius: 50%;
+  background: var(--peg-color);
+  color: white;
+  font-size: 0.8125rem;
+  font-weight: 700;
+}
+
+.gap { font-weight: 600 }
+.in-step { color: var(--good) }
+.suspects { margin: auto 0 0; padding-top: 0.5rem; color: var(--muted-foreground) }

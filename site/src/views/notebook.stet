@@ -1,0 +1,49 @@
+// The notebook, which compares the two logs' times from each peg that has been used.
+import fields
+import extra/data_table
+import ../caber { Peg }
+import ../game
+import ../words
+
+data Entry { peg: Peg, original: Int, twin: Int }
+Entry is fields.Fields
+
+pub view NotebookPanel() {
+  live entries = game.round.timed.map(peg => Entry {
+    peg,
+    original: game.original_body.time(peg),
+    twin: game.twin_body.time(peg),
+  })
+
+  live columns = [
+    data_table.column("peg", "Peg", sortable: false),
+    data_table.column("original", "Log", sortable: false, numeric: true),
+    data_table.column("twin", "Twin", sortable: false, numeric: true),
+    data_table.column("gap", "Twin is", sortable: false, numeric: true, has_data: false),
+  ]
+  live table = data_table.table(@entries, entry => entry.peg.name, @columns)
+
+  <section class="panel notebook" aria-labelledby="notebook-title">
+    <header><h2 id="notebook-title">"Notebook"</h2></header>
+    <data_table.Table
+      table={@table}
+      label="Times"
+      cards={false}
+      empty="No swings have been timed yet."
+    >
+      view cell(entry, field) {
+        match field {
+          "peg" => <span class="peg-chip peg-{entry.peg.name}">{entry.peg.letter}</span>
+          "original" => "{words.seconds(entry.original)}"
+          "twin" => "{words.seconds(entry.twin)}"
+          else => <span class="gap" class.in-step={entry.twin == entry.original}>
+            {words.lag(entry.twin - entry.original)}
+          </span>
+        }
+      }
+    </data_table.Table>
+    <p class="suspects">
+      {words.suspects(game.suspect_count, game.allowed_count, game.round.timed.size)}
+    </p>
+  </section>
+}
