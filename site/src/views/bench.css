@@ -33,11 +33,11 @@
   margin-inline: 12%;
   border-block: 1px solid var(--card);
   border-radius: 4px;
-  background: light-dark(#ebe4d4, #34303c);
+  background: #ebe4d4;
 }
 
-.slot:hover i { background: light-dark(#d9d0bb, #464151) }
-.slot .ingots i.poured { background: linear-gradient(#fff4, #fff0) light-dark(#454c57, #97a1af) }
+.slot:hover i { background: #d9d0bb }
+.slot .ingots i.poured { background: linear-gradient(#fff4, #fff0) #454c57 }
 
 /* The slider has a step for each ingot, and one below them for an empty slot. */
 .ingots input {
@@ -85,3 +85,9 @@
 .end-name { position: absolute; bottom: 0; color: var(--muted-foreground) }
 .tip { left: 1.5% }
 .butt { right: 1.5% }
+
+@media (prefers-color-scheme: dark) {
+  .ingots i { background: #34303c }
+  .slot:hover i { background: #464151 }
+  .slot .ingots i.poured { background: linear-gradient(#fff4, #fff0) #97a1af }
+}

@@ -36,10 +36,10 @@
 .pegs button.timed { background: var(--peg-color); color: white }
 .pegs button[aria-pressed="true"] { box-shadow: 0 0 0 2px var(--card), 0 0 0 5px var(--peg-color) }
 
-.frame { fill: none; stroke: light-dark(#4c4038, #1a1620); stroke-width: 7; stroke-linecap: round }
+.frame { fill: none; stroke: #4c4038; stroke-width: 7; stroke-linecap: round }
 .frame .thin { stroke-width: 3.5 }
 .pin { fill: #f0c75e; stroke: #4a3508; stroke-width: 0.8 }
-.caption { font-size: 8.5px; text-anchor: middle; fill: light-dark(#10230a, #d5e5d2) }
+.caption { font-size: 8.5px; text-anchor: middle; fill: #10230a }
 
 .stopwatch { color: var(--original) }
 .twin-watch { color: var(--twin) }
@@ -48,3 +48,8 @@
 .dial, .hand { fill: none; stroke: currentColor; stroke-width: 1.6; stroke-linecap: round }
 .label { font-size: 8.5px; font-weight: 600; fill: currentColor }
 .reading { font-size: 15px; font-weight: 700; font-variant-numeric: tabular-nums; fill: var(--foreground) }
+
+@media (prefers-color-scheme: dark) {
+  .frame { stroke: #1a1620 }
+  .caption { fill: #d5e5d2 }
+}
