@@ -71,6 +71,7 @@ body { background: var(--paper) }
 .swing { grid-area: swing }
 .bench { grid-area: bench }
 .notebook { grid-area: notebook }
+.chart { grid-area: chart }
 .clue { grid-area: clue; margin: 0; font: 1.1875rem var(--font-heading) }
 
 .panel {

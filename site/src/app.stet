@@ -1,6 +1,7 @@
 import ./game
 import ./views/bench
 import ./views/notebook
+import ./views/plot
 import ./views/swing
 import ./words
 
@@ -14,6 +15,7 @@ view Page() {
         <strong>"This log has been doctored."</strong>" {words.clue_text(game.round.puzzle.clue)}"
       </p>
       <swing.SwingPanel/>
+      <plot.ChartPanel/>
       <bench.BenchPanel/>
       <notebook.NotebookPanel/>
     </main>

@@ -71,6 +71,12 @@ pub fn Body.time(self, peg: Peg) -> Int {
 
 pub fn time(loading: Loading, peg: Peg) -> Int { body_of(loading).time(peg) }
 
+// The length of a plumb line that the stopwatch would give this reading for.
+pub fn plumb_line_length(milliseconds: Int) -> F64 {
+  // Readings are rounded down, so the true time is half a millisecond more, on average.
+  (F64(milliseconds) + 0.5).powi(2) / F64(stopwatch_scale)
+}
+
 // Where the log balances.
 pub fn Body.balance(self) -> F64 { F64(@moment) / F64(@weight) }
 

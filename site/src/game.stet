@@ -1,6 +1,6 @@
 // The state that the whole page shares.
 import ./caber { Peg }
-import ./loading { Pounds, Slot, slot_count }
+import ./loading { Loading, Pounds, Slot, slot_count }
 import ./puzzle
 import ./round { Round, suspects }
 
@@ -13,8 +13,21 @@ pub live twin_body = caber.body_of(@round.twin)
 live dealt = @round.puzzle
 live timed = @round.timed
 
-pub live allowed_count = @dealt.clue.loadings().size
-pub live suspect_count = suspects(@dealt, @timed).size
+pub live allowed = @dealt.clue.loadings()
+live fitting = suspects(@dealt, @timed)
+pub live suspect_count = @fitting.size
+
+// The log is marked on the chart once it has two curves, and only one allowed loading is on them.
+pub live sole_suspect: Loading? = if @timed.size >= 2 and @fitting.size == 1 {
+  @fitting[0]
+} else {
+  none
+}
+
+// The slot that the pointer or the focus is on.
+pub var pointed_slot: Slot? = none
+
+pub fn point_at(slot: Slot?) { @pointed_slot = slot }
 
 pub fn record_time(peg: Peg) { @round.record_time(peg) }
 

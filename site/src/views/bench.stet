@@ -41,7 +41,14 @@ view Tally(has: Int, wants: Int, label: Str) {
 view SlotColumn(slot: Slot, pounds: Pounds) {
   live number = slot + 1
 
-  <div class="slot" style.left="{F64(caber.slot_position(slot) + 4) / 2.0}%">
+  <div
+    class="slot"
+    on.pointerenter={game.point_at(slot)}
+    on.pointerleave={game.point_at(none)}
+    on.focusin={game.point_at(slot)}
+    on.focusout={if game.pointed_slot == slot { game.point_at(none) }}
+    style.left="{F64(caber.slot_position(slot) + 4) / 2.0}%"
+  >
     <div class="ingots">
       for level in reverse 1..=heaviest_plug { <i class.poured={level <= pounds}></i> }
       <input

@@ -1,0 +1,20 @@
+// Steps and readings that the page tests share.
+//
+// The times that those tests expect were worked out separately, from the pendulum formula. The
+// first Novice log has 7 lb in slot 5, and the first Amateur log has 5 lb in slot 6 and 4 lb in
+// slot 7.
+import test_tabs { BrowserTab, css, wait }
+
+pub fn time_from(tab: BrowserTab, letter: Str) {
+  tab.click("Hang from peg {letter}")
+  wait(6s)
+}
+
+pub fn attribute(tab: BrowserTab, selector: Str, name: Str) -> Text {
+  tab.attribute(css(selector), name) else panic("{selector} has no {name}")
+}
+
+// Reads a number, which may be a percentage.
+pub fn number(text: Str) -> F64 {
+  text.replace("%", "").to_float() else panic("{text} isn't a number")
+}

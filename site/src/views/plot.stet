@@ -1,0 +1,163 @@
+// The chart of balance against spread. Each timing draws a curve that the log must be on, and the
+// twin is a dot that moves as it's loaded.
+import ../caber { Peg }
+import ../chart { Frame, Point }
+import ../game
+import ../loading { Slot, slot_count }
+
+// The view is fitted to what the clue allows, so it gives nothing away.
+live allowed_frame =
+  Frame.around(game.allowed.map(chart.point_of)).including(chart.point_of(loading.bare()))
+
+pub view ChartPanel() {
+  var wants_close_up = false
+  live twin = chart.point_of(game.round.twin)
+  live whole = @allowed_frame.including(@twin)
+  live crossing = game.sole_suspect.map(chart.point_of)
+  live is_close = @wants_close_up and @crossing is not none
+  live frame = if @wants_close_up and @crossing is some(crossing) {
+    @whole.resized(0.25, crossing)
+  } else {
+    @whole.resized(1.2, @whole.center())
+  }
+
+  <section class="panel chart" aria-labelledby="chart-title">
+    <header>
+      <h2 id="chart-title">"Balance and spread"</h2>
+      <div class="segmented" role="group" aria-label="Zoom">
+        <button class="small" aria-pressed={not @is_close} on.click={@wants_close_up = false}>
+          "Whole"
+        </button>
+        <button
+          class="small"
+          aria-pressed={@is_close}
+          disabled={@crossing is none}
+          on.click={@wants_close_up = true}
+        >
+          "Close up"
+        </button>
+      </div>
+    </header>
+    <div class="axes">
+      <span class="axis up">"← bunched · spread, in inches · wide →"</span>
+      <svg
+        class="plot"
+        role="img"
+        aria-label="Your twin balances {@twin.balance.to_fixed(1)} inches from its tip, with a spread of {@twin.spread.to_fixed(1)} inches"
+      >
+        <Grid frame={@frame}/>
+        <svg class="clipped">
+          for slot in 0..slot_count { <Trail slot={slot} frame={@frame}/> }
+          for peg in game.round.timed { <Curve peg={peg} frame={@frame}/> }
+          if @crossing is some(crossing) {
+            <Marker point={crossing} frame={@frame}>
+              <circle class="crossing" r="10"/><text class="crossing-name" y="24">"log"</text>
+            </Marker>
+          }
+        </svg>
+        <TwinDot point={@twin} frame={@frame}/>
+      </svg>
+      <span class="axis across">"← tip · balance point, in inches · butt →"</span>
+    </div>
+  </section>
+}
+
+view Grid(frame: Frame) {
+  <rect class="paper" width="100%" height="100%" rx="4"/>
+  for i, mark in chart.ticks(frame.low.balance, frame.high.balance) key i {
+    x = frame.x(mark)
+    <line class="grid" x1="{x}%" x2="{x}%" y2="100%"/>
+    <text class="tick bottom" x="{x}%" y="100%" dy="14">"{mark}"</text>
+  }
+  for i, mark in chart.ticks(frame.low.spread, frame.high.spread) key i {
+    y = frame.y(mark)
+    <line class="grid" y1="{y}%" y2="{y}%" x2="100%"/>
+    <text class="tick left" x="-5" y="{y}%" dy="4">"{mark}"</text>
+  }
+}
+
+// The plot takes any shape, so lines are stretched to fit it, and markers are only moved.
+view Line(points: List<Point>, frame: Frame) {
+  live corners =
+    points.map(point => "{frame.x(point.balance).to_fixed(2)},{frame.y(point.spread).to_fixed(2)}")
+
+  <svg viewBox="0 0 100 100" preserveAspectRatio="none">
+    <polyline points={@corners.join(" ")}/>
+  </svg>
+}
+
+view Marker(point: Point, frame: Frame, children: view()) {
+  <svg
+    class="marker"
+    x="{frame.x(point.balance).to_fixed(2)}%"
+    y="{frame.y(point.spread).to_fixed(2)}%"
+  >
+    children()
+  </svg>
+}
+
+// How far along its curve each peg's label is. They differ, since two curves can be nearly the
+// same.
+table label_share(peg: Peg) -> F64 {
+  :a => 0.0
+  :b => 0.06
+  :c => 1.0
+  :d => 0.12
+  :e => 0.94
+  :f => 0.88
+}
+
+view Curve(peg: Peg, frame: Frame) {
+  live points = chart.curve(peg, game.original_body.time(peg), frame)
+  live shown = @points.filter(point => frame.shows(point))
+  live label_at = @shown.get((label_share(peg) * F64(@shown.size - 1)).to_int_clamped(low: 0))
+
+  <g class="curve peg-{peg.name}">
+    <Line points={@points} frame={frame}/>
+    if @label_at is some(point) {
+      <Marker point={point} frame={frame}><circle r="9"/><text dy="4">{peg.letter}</text></Marker>
+    }
+  </g>
+}
+
+// A trail has a bead for each pound, and the slot's number on the last bead that's in view.
+view Trail(slot: Slot, frame: Frame) {
+  live points = chart.trail(game.round.twin, slot)
+  live has_enough_plugs = loading.plug_count(game.round.twin) >= game.round.puzzle.clue.plugs
+  live beads = @points.filter(point => frame.shows(point))
+
+  <g
+    class="trail"
+    class.pointed={game.pointed_slot == slot}
+    class.plugged={game.round.twin[slot] > 0}
+    class.spare={@has_enough_plugs}
+  >
+    <Line points={@points} frame={frame}/>
+    for i, point in @beads key i {
+      <Marker point={point} frame={frame}>
+        if i + 1 < @beads.size {
+          <circle class="bead" r="2"/>
+        } else {
+          <circle class="tag" r="8"/><text dy="4">"{slot + 1}"</text>
+        }
+      </Marker>
+    }
+  </g>
+}
+
+// In a close-up the twin may be out of view, and then it waits at the nearest edge.
+view TwinDot(point: Point, frame: Frame) {
+  live nearest = Point {
+    balance: point.balance.clamp(frame.low.balance, frame.high.balance),
+    spread: point.spread.clamp(frame.low.spread, frame.high.spread),
+  }
+
+  <g class="twin-dot" class.away={@nearest != point}>
+    <Marker point={@nearest} frame={frame}>
+      <circle r="6"/>
+      <text y="-14">
+        if @nearest == point { "twin" } else { "twin, further off" }
+      </text>
+    </Marker>
+  </g>
+}
