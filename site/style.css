@@ -5,7 +5,7 @@
 :root {
   --font-heading: "Iowan Old Style", "Palatino Linotype", Palatino, Georgia, "Liberation Serif", serif;
   --paper: #f3ecdd;
-  --card: #fffcf5;
+  --panel: #fffcf5;
   --original: #8a4f1c;
   --twin: #1c6699;
   --good: #1f7a3d;
@@ -16,7 +16,7 @@
 @media (prefers-color-scheme: dark) {
   :root {
     --paper: #17151c;
-    --card: #232029;
+    --panel: #232029;
     --original: #e3ab72;
     --twin: #7dbfec;
     --good: #74d494;
@@ -72,6 +72,7 @@ body { background: var(--paper) }
 .bench { grid-area: bench }
 .notebook { grid-area: notebook }
 .chart { grid-area: chart }
+.verdict { grid-area: verdict }
 .clue { grid-area: clue; margin: 0; font: 1.1875rem var(--font-heading) }
 
 .panel {
@@ -79,7 +80,7 @@ body { background: var(--paper) }
   padding: 0.75rem var(--panel-padding);
   border: 1px solid var(--border);
   border-radius: 0.75rem;
-  background: var(--card);
+  background: var(--panel);
 }
 
 .panel > header {

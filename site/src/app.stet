@@ -3,6 +3,7 @@ import ./views/bench
 import ./views/notebook
 import ./views/plot
 import ./views/swing
+import ./views/verdict
 import ./words
 
 view Page() {
@@ -18,6 +19,7 @@ view Page() {
       <plot.ChartPanel/>
       <bench.BenchPanel/>
       <notebook.NotebookPanel/>
+      <verdict.VerdictPanel/>
     </main>
   </div>
 }

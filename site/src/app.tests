@@ -146,3 +146,16 @@ test "the close-up centers on the log, and keeps a distant twin at its edge" {
   tab.type("Slot 5", "7")
   expect tab.texts(css(".twin-dot")) == ["twin"] and place_of(tab, twin_dot) == (50.0, 50.0)
 }
+
+test "the advice says which way the log is from the twin" {
+  tab = open_tab("/")
+  for letter in ["A", "C"] { time_from(tab, letter) }
+  steer = "Load the twin until its dot is in the ring. The log's balance point is"
+  expect tab.texts(css(".advice"))
+    == ["{steer} 0.84 in nearer the tip, and its spread is 2.89 in narrower."]
+  tab.type("Slot 5", "9")
+  expect tab.texts(css(".advice"))
+    == ["{steer} 0.21 in nearer the butt, and its spread is 0.75 in wider."]
+  tab.type("Slot 5", "7")
+  expect tab.has_text(css(".advice"), "Toss it!")
+}

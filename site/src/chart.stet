@@ -84,13 +84,11 @@ pub fn curve(peg: Peg, milliseconds: Int, frame: Frame) -> List<Point> {
 
 // Where the twin would be with each weight in one slot, from empty to the heaviest plug.
 pub fn trail(twin: Loading, slot: Slot) -> List<Point> {
-  var points = List<Point>(), changed = copy twin
-  for pounds in 0..=heaviest_plug {
+  List.filled_by(heaviest_plug + 1, pounds => {
+    var changed = copy twin
     changed[slot] = pounds
-    points.push(point_of(changed))
-  }
-
-  points
+    point_of(changed)
+  })
 }
 
 // Round numbers to mark along an axis.

@@ -1,8 +1,9 @@
 // The state that the whole page shares.
 import ./caber { Peg }
-import ./loading { Loading, Pounds, Slot, slot_count }
+import ./evidence { Evidence }
+import ./loading { Pounds, Slot, slot_count }
 import ./puzzle
-import ./round { Round, suspects }
+import ./round { Round }
 
 pub var round = Round(puzzle.deal(:novice, 1))
 
@@ -14,15 +15,7 @@ live dealt = @round.puzzle
 live timed = @round.timed
 
 pub live allowed = @dealt.clue.loadings()
-live fitting = suspects(@dealt, @timed)
-pub live suspect_count = @fitting.size
-
-// The log is marked on the chart once it has two curves, and only one allowed loading is on them.
-pub live sole_suspect: Loading? = if @timed.size >= 2 and @fitting.size == 1 {
-  @fitting[0]
-} else {
-  none
-}
+pub live evidence = Evidence(@dealt, @timed)
 
 // The slot that the pointer or the focus is on.
 pub var pointed_slot: Slot? = none

@@ -45,23 +45,6 @@ pub fn Round.toss(edit self) {
 
 pub fn Round.is_won(self) -> Bool { @is_tossed and @twin == @puzzle.hidden }
 
-// Whether a loading swings in the log's own time from each of these pegs.
-pub fn keeps_time(puzzle: Puzzle, timed: [Peg], guess: Loading) -> Bool {
-  timed.all(peg => caber.time(guess, peg) == caber.time(puzzle.hidden, peg))
-}
-
-// The loadings that neither the clue nor the times from these pegs have ruled out.
-pub fn suspects(puzzle: Puzzle, timed: [Peg]) -> List<Loading> {
-  claim every guess: Loading {
-    result.has(guess) == (puzzle.clue.allows(guess) and keeps_time(puzzle, timed, guess))
-  }
-
-  // The evidence never rules out the truth.
-  claim result.has(puzzle.hidden)
-
-  puzzle.clue.loadings().filter(guess => keeps_time(puzzle, timed, guess))
-}
-
 // Nobody who has done all that can be done loses, and nobody wins against the evidence.
 pub proof fn the_toss_is_fair(round: Round) {
   require round.is_tossed

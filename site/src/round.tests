@@ -38,9 +38,3 @@ test "a peg that's timed twice is noted once" {
   for peg in [Peg.d, Peg.a, Peg.d] { round.record_time(peg) }
   expect round.timed == [Peg.d, Peg.a]
 }
-
-test "the times narrow the suspects down to the log itself" {
-  dealt = new_round().puzzle
-  expect suspects(dealt, []).size == 288
-  expect suspects(dealt, Peg.all) == [dealt.hidden]
-}

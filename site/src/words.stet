@@ -1,5 +1,6 @@
 // How the page puts figures into words.
 import ./clue { Clue }
+import ./evidence { Advice }
 import ./loading { heaviest_plug }
 
 pub fn seconds(milliseconds: Size) -> Text {
@@ -35,4 +36,25 @@ pub fn suspects(left: Int, allowed: Int, timings: Int) -> Text {
   }
 
   "{left.with_commas()} of the {all} allowed loadings fit the log's times. Try another peg."
+}
+
+pub fn advice_text(advice: Advice) -> Text {
+  match advice {
+    :time_a_peg => "Start by hanging the log from a peg. Its time will draw a curve on the chart."
+    :time_another_peg => "Time it from another peg. The log is where the curves cross."
+    :steer(balance, spread) => {
+      along = comparison(balance, "nearer the butt", "nearer the tip")
+      across = comparison(spread, "wider", "narrower")
+      "Load the twin until its dot is in the ring. The log's balance point is {along}, and its spread is {across}."
+    }
+    :mind_the_clue =>
+      "Your twin keeps time, but its plugs don't fit the clue. Another loading does both."
+    :rule_out(others) => "Your twin keeps time so far, like {others.with_noun("other loading", "other loadings")}. Another peg could settle it."
+    :toss_it => "Your twin is the only allowed loading that keeps the log's time. Toss it!"
+  }
+}
+
+fn comparison(inches: F64, more: Str, less: Str) -> Text {
+  if inches.abs() < 0.005 { return "about the same" }
+  "{inches.abs().to_fixed(2)} in {if inches > 0.0 { more } else { less }}"
 }

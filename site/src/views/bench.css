@@ -31,7 +31,7 @@
   display: block;
   height: var(--ingot);
   margin-inline: 12%;
-  border-block: 1px solid var(--card);
+  border-block: 1px solid var(--panel);
   border-radius: 4px;
   background: #ebe4d4;
 }

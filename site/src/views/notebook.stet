@@ -43,7 +43,7 @@ pub view NotebookPanel() {
       }
     </data_table.Table>
     <p class="suspects">
-      {words.suspects(game.suspect_count, game.allowed.size, game.round.timed.size)}
+      {words.suspects(game.evidence.suspects.size, game.allowed.size, game.round.timed.size)}
     </p>
   </section>
 }

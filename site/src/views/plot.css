@@ -25,15 +25,15 @@ polyline { fill: none; stroke: currentColor; vector-effect: non-scaling-stroke }
 .curve { color: var(--peg-color); fill: currentColor; stroke-width: 2.5 }
 .curve text { fill: white }
 .crossing { fill: none; stroke: var(--original); stroke-width: 2.5 }
-.crossing-name { fill: var(--original); stroke: var(--card); stroke-width: 4; paint-order: stroke; font-size: 12px }
+.crossing-name { fill: var(--original); stroke: var(--panel); stroke-width: 4; paint-order: stroke; font-size: 12px }
 
 .trail { color: var(--twin); fill: currentColor; opacity: 0.65; transition: opacity 0.15s }
 .trail.spare { opacity: 0.25 }
 .trail.plugged { opacity: 0.9 }
 .trail.pointed { opacity: 1; stroke-width: 2 }
-.tag { fill: var(--card); stroke: currentColor }
+.tag { fill: var(--panel); stroke: currentColor }
 .trail text { fill: var(--foreground) }
 
-.twin-dot { fill: var(--twin); stroke: var(--card); stroke-width: 2; paint-order: stroke }
+.twin-dot { fill: var(--twin); stroke: var(--panel); stroke-width: 2; paint-order: stroke }
 .twin-dot text { font-size: 12px; stroke-width: 4 }
-.twin-dot.away circle { fill: var(--card); stroke: var(--twin); stroke-dasharray: 3 2 }
+.twin-dot.away circle { fill: var(--panel); stroke: var(--twin); stroke-dasharray: 3 2 }

@@ -13,7 +13,7 @@ pub view ChartPanel() {
   var wants_close_up = false
   live twin = chart.point_of(game.round.twin)
   live whole = @allowed_frame.including(@twin)
-  live crossing = game.sole_suspect.map(chart.point_of)
+  live crossing = game.evidence.located().map(chart.point_of)
   live is_close = @wants_close_up and @crossing is not none
   live frame = if @wants_close_up and @crossing is some(crossing) {
     @whole.resized(0.25, crossing)

@@ -34,7 +34,7 @@
 
 .pegs button:hover { scale: 1.12 }
 .pegs button.timed { background: var(--peg-color); color: white }
-.pegs button[aria-pressed="true"] { box-shadow: 0 0 0 2px var(--card), 0 0 0 5px var(--peg-color) }
+.pegs button[aria-pressed="true"] { box-shadow: 0 0 0 2px var(--panel), 0 0 0 5px var(--peg-color) }
 
 .frame { fill: none; stroke: #4c4038; stroke-width: 7; stroke-linecap: round }
 .frame .thin { stroke-width: 3.5 }
@@ -43,7 +43,7 @@
 
 .stopwatch { color: var(--original) }
 .twin-watch { color: var(--twin) }
-.case { fill: var(--card); opacity: 0.92 }
+.case { fill: var(--panel); opacity: 0.92 }
 .stopped .case { stroke: currentColor; stroke-width: 1.5 }
 .dial, .hand { fill: none; stroke: currentColor; stroke-width: 1.6; stroke-linecap: round }
 .label { font-size: 8.5px; font-weight: 600; fill: currentColor }

@@ -1,0 +1,53 @@
+// What the clue and the times so far say about a log, and what the player might do next.
+import ./caber { Peg }
+import ./loading { Loading }
+import ./puzzle { Puzzle }
+
+// The suspects are the loadings that neither the clue nor the times have ruled out.
+pub type Evidence { puzzle: Puzzle, timed: List<Peg>, pub readonly suspects: List<Loading> }
+  claim every guess: Loading {
+    @suspects.has(guess) == (@puzzle.clue.allows(guess) and keeps_time(@puzzle, @timed, guess))
+  }
+  // The evidence never rules out the truth.
+  claim @suspects.has(@puzzle.hidden)
+
+pub fn Evidence.new(puzzle: Puzzle, timed: List<Peg>) -> Evidence {
+  suspects = puzzle.clue.loadings().filter(guess => keeps_time(puzzle, timed, guess))
+  Evidence { puzzle, timed, suspects }
+}
+
+// Whether a loading swings in the log's own time from each of these pegs.
+fn keeps_time(puzzle: Puzzle, timed: [Peg], guess: Loading) -> Bool {
+  timed.all(peg => caber.time(guess, peg) == caber.time(puzzle.hidden, peg))
+}
+
+// The log can be placed on the chart once it has two curves, and only one suspect is on them.
+pub fn Evidence.located(self) -> Loading? {
+  claim result is none or result == @puzzle.hidden
+
+  if @timed.size >= 2 and @suspects.size == 1 { @suspects[0] } else { none }
+}
+
+// In `steer`, the numbers are how many inches the log's balance and spread exceed the twin's by.
+pub type Advice =
+  | time_a_peg
+  | time_another_peg
+  | steer(balance: F64, spread: F64)
+  | mind_the_clue
+  | rule_out(others: Int)
+  | toss_it
+
+pub fn Evidence.advice(self, twin: Loading) -> Advice {
+  // Nobody is told to spend their one toss on a wrong answer.
+  claim if result is :toss_it { twin == @puzzle.hidden }
+
+  if @timed.is_empty() { return :time_a_peg }
+  if @suspects.has(twin) {
+    return if @suspects.size == 1 { :toss_it } else { :rule_out(@suspects.size - 1) }
+  }
+
+  found = @located() else return :time_another_peg
+  if keeps_time(@puzzle, @timed, twin) { return :mind_the_clue }
+  (goal, now) = (caber.body_of(found), caber.body_of(twin))
+  :steer(goal.balance() - now.balance(), goal.spread() - now.spread())
+}
