@@ -1,5 +1,7 @@
+import widgets/dialog
 import ./game
 import ./views/bench
+import ./views/finale
 import ./views/notebook
 import ./views/plot
 import ./views/swing
@@ -11,15 +13,20 @@ view Page() {
     <header class="masthead">
       <h1>"The Loaded Caber"</h1>
     </header>
-    <main class="workshop">
-      <p class="clue">
-        <strong>"This log has been doctored."</strong>" {words.clue_text(game.round.puzzle.clue)}"
-      </p>
-      <swing.SwingPanel/>
-      <plot.ChartPanel/>
-      <bench.BenchPanel/>
-      <notebook.NotebookPanel/>
-      <verdict.VerdictPanel/>
-    </main>
+    if game.round.is_tossed { <finale.Finale/> } else { <Workshop/> }
+    <dialog.ConfirmDialog/>
   </div>
+}
+
+view Workshop() {
+  <main class="workshop">
+    <p class="clue">
+      <strong>"This log has been doctored."</strong>" {words.clue_text(game.round.puzzle.clue)}"
+    </p>
+    <swing.SwingPanel/>
+    <plot.ChartPanel/>
+    <bench.BenchPanel/>
+    <notebook.NotebookPanel/>
+    <verdict.VerdictPanel/>
+  </main>
 }

@@ -26,6 +26,8 @@ pub fn record_time(peg: Peg) { @round.record_time(peg) }
 
 pub fn set_plug(slot: Slot, pounds: Pounds) { @round.set_plug(slot, pounds) }
 
+pub fn toss() { @round.toss() }
+
 pub fn empty_twin() {
   for slot in 0..slot_count { @round.set_plug(slot, 0) }
 }

@@ -18,3 +18,8 @@ pub fn attribute(tab: BrowserTab, selector: Str, name: Str) -> Text {
 pub fn number(text: Str) -> F64 {
   text.replace("%", "").to_float() else panic("{text} isn't a number")
 }
+
+pub fn toss_on_a_guess(tab: BrowserTab) {
+  tab.click("Toss the caber")
+  tab.click("Toss anyway")
+}

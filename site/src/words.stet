@@ -19,6 +19,11 @@ pub fn clue_text(clue: Clue) -> Text {
   }
 }
 
+pub fn needs(clue: Clue) -> Text {
+  weight = if clue.lead is some(lead) { ", weighing {lead} lb" } else { "" }
+  "To toss, the twin needs exactly {plugs(clue.plugs)}{weight}."
+}
+
 // How the twin's time compares with the log's, given how many milliseconds longer it is.
 pub fn lag(milliseconds: Int) -> Text {
   if milliseconds == 0 { return "in step" }

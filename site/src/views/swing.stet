@@ -3,29 +3,27 @@ import ../caber { Body, Peg, timed_swings }
 import ../game
 import ../rig { Rig, Side, beam_height, speed_up }
 import ../words
+import ./frames
 import ./log
 import ./scenery
 
 pub view SwingPanel() {
   var rig = Rig()
-  live is_timed = @rig.has_timed(game.original_body)
 
   fn move_to(peg: Peg?) { @rig.move_to(peg, game.original_body, game.twin_body) }
+
+  fn advance(seconds: F64) {
+    @rig.advance(seconds)
+    peg = @rig.peg else return
+    if @rig.has_timed(game.original_body) and not game.round.timed.has(peg) {
+      game.record_time(peg)
+    }
+  }
 
   task swing {
     run while @rig.is_moving()
 
-    var last_frame = await Window.next_frame()
-    loop {
-      now = await Window.next_frame()
-
-      // A hidden tab gets no frames, so a long gap counts as a short one.
-      @rig.advance(min(now - last_frame, 250.0) / 1000.0)
-      last_frame = now
-      if @is_timed and @rig.peg is some(peg) and not game.round.timed.has(peg) {
-        game.record_time(peg)
-      }
-    }
+    await frames.animate(seconds => advance(seconds))
   }
 
   task follow_twin {

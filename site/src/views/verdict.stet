@@ -1,14 +1,47 @@
-// The advice on what to do next.
+// The advice on what to do next, and the button that commits to an answer.
+import widgets/dialog
 import ../game
 import ../words
 
 pub view VerdictPanel() {
   live advice = game.evidence.advice(game.round.twin)
 
+  fn toss() {
+    if @advice is not :toss_it {
+      detail =
+        "The times so far don't show that your twin is right, and this log gets only one toss."
+      if not await dialog.confirm(
+        "Toss it anyway?",
+        detail: detail,
+        accept: "Toss anyway",
+        decline: "Keep looking",
+      ) {
+        return
+      }
+    }
+
+    game.toss()
+  }
+
   <section class="panel verdict" aria-labelledby="verdict-title">
     <header><h2 id="verdict-title"><b>"3"</b>"Prove it"</h2></header>
     <p class="advice" class.certain={@advice is :toss_it} role="status">
       {words.advice_text(@advice)}
     </p>
+    <button
+      class="primary"
+      aria-describedby="toss-hint"
+      disabled={not game.round.can_toss()}
+      on.click={await toss()}
+    >
+      "Toss the caber"
+    </button>
+    <small id="toss-hint">
+      if game.round.can_toss() {
+        "You get one toss."
+      } else {
+        "{words.needs(game.round.puzzle.clue)}"
+      }
+    </small>
   </section>
 }
