@@ -92,10 +92,10 @@ body { background: var(--paper) }
   margin-bottom: 0.375rem;
 }
 
-.panel h2 { display: flex; align-items: center; gap: 0.5rem; margin: 0; font: 700 1.25rem var(--font-heading) }
+.panel > header h2 { display: flex; align-items: center; gap: 0.5rem; margin: 0; font: 700 1.25rem var(--font-heading) }
 
 /* This is the number of a step. */
-.panel h2 b {
+.panel > header b {
   display: grid;
   place-content: center;
   width: 1.5rem;

@@ -45,6 +45,12 @@ pub fn Round.toss(edit self) {
 
 pub fn Round.is_won(self) -> Bool { @is_tossed and @twin == @puzzle.hidden }
 
+// The peg from which the twin is furthest out of step.
+pub fn Round.most_telling_peg(self) -> Peg {
+  Peg.all.max_by(peg => (caber.time(@twin, peg) - caber.time(@puzzle.hidden, peg)).abs())
+    else panic("a log has pegs")
+}
+
 // Nobody who has done all that can be done loses, and nobody wins against the evidence.
 pub proof fn the_toss_is_fair(round: Round) {
   require round.is_tossed

@@ -1,7 +1,8 @@
 // How the page puts figures into words.
 import ./clue { Clue }
 import ./evidence { Advice }
-import ./loading { heaviest_plug }
+import ./loading { Loading, heaviest_plug }
+import ./toss { Ending }
 
 pub fn seconds(milliseconds: Size) -> Text {
   "{milliseconds / 1000}.{(milliseconds % 1000).zero_pad(3)} s"
@@ -62,4 +63,31 @@ pub fn advice_text(advice: Advice) -> Text {
 fn comparison(inches: F64, more: Str, less: Str) -> Text {
   if inches.abs() < 0.005 { return "about the same" }
   "{inches.abs().to_fixed(2)} in {if inches > 0.0 { more } else { less }}"
+}
+
+pub fn loading_text(plugs: Loading) -> Text {
+  var parts = List<Text>()
+  for slot, pounds in plugs {
+    if pounds > 0 { parts.push("{pounds} lb in slot {slot + 1}") }
+  }
+
+  parts.join(", ")
+}
+
+pub fn victory(pegs: Int) -> Text {
+  if pegs == 0 {
+    return "You found the lead without timing a single swing. The judges are suspicious."
+  }
+
+  "You found every pound of lead, with times from {pegs.with_noun("peg", "pegs")}."
+}
+
+pub fn parting(twin: Ending, gap_inches: F64) -> Text {
+  fate = match twin {
+    :turned => "Both went over, but not together"
+    :fell_back => "The log went over, but your twin fell back"
+    :overspun => "The log went over, but your twin spun too far and landed on its tip"
+  }
+
+  "{fate}. Their tips were as much as {(gap_inches / 12.0).to_fixed(0)} feet apart."
 }

@@ -1,8 +1,10 @@
 // The screen that plays the toss, and then says how it went.
+import icons { Icon }
 import ../game
 import ../toss
 import ./field
 import ./frames
+import ./outcome
 
 pub view Finale() {
   live heave = toss.perfect_heave(game.original_body)
@@ -13,6 +15,8 @@ pub view Finale() {
   var seconds = 0.0
   live frame = (@seconds * toss.frames_a_second).to_int_clamped(0, @last_frame)
   live is_over = @frame == @last_frame
+
+  fn skip() { @seconds = F64(@last_frame + 1) / toss.frames_a_second }
 
   task play {
     run while not @is_over
@@ -27,5 +31,15 @@ pub view Finale() {
       frame={@frame}
       is_cheering={@is_over and game.round.is_won()}
     />
+    <section class="panel result" aria-label="Result" aria-live="polite">
+      if @is_over {
+        <outcome.Outcome original={@original} twin={@twin}>
+          <button on.click={@seconds = 0.0}><Icon name={icons.rotate_ccw}/>"Watch again"</button>
+        </outcome.Outcome>
+      } else {
+        <p class="suspense">"The same run, and the same heave…"</p>
+        <button autofocus on.click={skip()}>"Skip to the result"</button>
+      }
+    </section>
   </main>
 }

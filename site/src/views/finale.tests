@@ -1,10 +1,15 @@
 import test_tabs { BrowserTab, css, open_tab, wait }
-import ../helpers { attribute, time_from, toss_on_a_guess }
+import ../helpers { attribute, number, time_from, toss_on_a_guess }
 
 with test_tabs
 
 fn are_together(tab: BrowserTab) -> Bool {
   attribute(tab, ".original .caber", "transform") == attribute(tab, ".twin .caber", "transform")
+}
+
+// A log's transform begins "translate(X Y)".
+fn tip_x(tab: BrowserTab, side: Str) -> F64 {
+  number(attribute(tab, ".{side} .caber", "transform").replace("translate(", "").cut(' ').0)
 }
 
 test "the toss waits for a twin that fits the clue" {
@@ -49,4 +54,46 @@ test "a twin that's a pound too heavy is carried with the log, and then falls ba
   wait(8s)
   expect attribute(tab, ".original .caber", "transform").ends_with("rotate(180.00)")
   expect attribute(tab, ".twin .caber", "transform").ends_with("rotate(0.00)")
+}
+
+test "the log keeps its secret until both have landed" {
+  tab = open_tab("/")
+  for letter in ["A", "F"] { time_from(tab, letter) }
+  tab.type("Slot 5", "7")
+  tab.click("Toss the caber")
+  wait(5s)
+  expect tab.count(css(".original .plug")) == 0 and tab.count(css("figcaption")) == 0
+  expect tab.count(css(".cheering")) == 0
+  wait(4s)
+  expect tab.is_visible("They turned as one!") and tab.count(css(".cheering")) == 1
+  expect tab.is_visible("You found every pound of lead, with times from 2 pegs.")
+  expect tab.texts(css("figcaption")) == ["The log: 7 lb in slot 5", "Your twin: 7 lb in slot 5"]
+}
+
+test "a wrong answer is shown beside the truth, with the peg that gives it away" {
+  tab = open_tab("/")
+  tab.type("Slot 4", "9")
+  toss_on_a_guess(tab)
+  tab.click("Skip to the result")
+  expect tab.is_visible("They parted ways.") and tab.count(css(".cheering")) == 0
+  expect ((tip_x(tab, "original") - tip_x(tab, "twin")) / 12.0).round() == 31.0
+  expect tab.texts(css(".summary p")) == [
+    "The log went over, but your twin fell back. Their tips were as much as 31 feet apart. From peg C, your twin swings 162 ms slow.",
+  ]
+  expect tab.texts(css("figcaption")) == ["The log: 7 lb in slot 5", "Your twin: 9 lb in slot 4"]
+  expect attribute(tab, "figure:not(.twin) .plug", "cx") == "96"
+    and attribute(tab, "figure.twin .plug", "cx") == "78"
+}
+
+test "watching again plays the same toss" {
+  tab = open_tab("/")
+  tab.type("Slot 5", "6")
+  toss_on_a_guess(tab)
+  tab.click("Skip to the result")
+  first = tab.texts(css(".summary"))
+  expect tab.has_text(css(".summary"), "Both went over, but not together.")
+  tab.click("Watch again")
+  expect tab.count(css(".summary")) == 0 and are_together(tab)
+  wait(9s)
+  expect tab.texts(css(".summary")) == first
 }
