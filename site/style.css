@@ -57,11 +57,14 @@ body { background: var(--paper) }
 .masthead { display: flex; flex-wrap: wrap; align-items: center; gap: 0.5rem 1.5rem }
 .masthead h1 { margin: 0; font-size: 1.875rem; line-height: 1.1 }
 
+.masthead [role="tablist"] { margin: 0 0 0 auto }
+.stage { flex: 1; display: flex; flex-direction: column; margin: 0; padding: 0 }
+
 .workshop {
   flex: 1;
   display: grid;
   grid-template:
-    "clue clue clue" auto
+    "brief brief brief" auto
     "swing chart notebook" minmax(19rem, 1fr)
     "swing bench verdict" auto
     / minmax(0, 10fr) minmax(0, 13fr) minmax(20rem, 9fr);
@@ -73,7 +76,10 @@ body { background: var(--paper) }
 .notebook { grid-area: notebook }
 .chart { grid-area: chart }
 .verdict { grid-area: verdict }
-.clue { grid-area: clue; margin: 0; font: 1.1875rem var(--font-heading) }
+
+.brief { grid-area: brief; display: flex; flex-wrap: wrap; align-items: baseline; justify-content: space-between; gap: 0 1rem }
+.clue { margin: 0; font: 1.1875rem var(--font-heading); outline: none }
+.score { margin: 0; color: var(--muted-foreground) }
 
 .panel {
   min-width: 0;

@@ -1,5 +1,7 @@
 import widgets/dialog
+import widgets/tabs
 import ./game
+import ./puzzle { Level }
 import ./views/bench
 import ./views/finale
 import ./views/notebook
@@ -12,17 +14,37 @@ view Page() {
   <div class="page">
     <header class="masthead">
       <h1>"The Loaded Caber"</h1>
+      <tabs.Tabs
+        id="levels"
+        aria-label="Level"
+        items={Level.all}
+        selected={game.level}
+        on.select={game.choose_level(value)}
+      >
+        view label(level) { "{level.title}" }
+      </tabs.Tabs>
     </header>
-    if game.round.is_tossed { <finale.Finale/> } else { <Workshop/> }
+    <tabs.Panel id="levels" class="stage">
+      // The key starts the rig and the toss afresh for each log.
+      <Stage key="{game.level.name} {game.log_number}"/>
+    </tabs.Panel>
     <dialog.ConfirmDialog/>
   </div>
 }
 
+view Stage() {
+  if game.round.is_tossed { <finale.Finale/> } else { <Workshop/> }
+}
+
 view Workshop() {
   <main class="workshop">
-    <p class="clue">
-      <strong>"This log has been doctored."</strong>" {words.clue_text(game.round.puzzle.clue)}"
-    </p>
+    <div class="brief">
+      <p class="clue" id="clue" tabindex="-1">
+        <strong>"Log {game.log_number} has been doctored."</strong>
+        " {words.clue_text(game.round.puzzle.clue)}"
+      </p>
+      if not game.results.is_empty() { <p class="score">{words.score(game.results)}</p> }
+    </div>
     <swing.SwingPanel/>
     <plot.ChartPanel/>
     <bench.BenchPanel/>

@@ -3,6 +3,7 @@
 //
 // Everything here depends on a loading and nothing else. It isn't told whether that's the
 // original's or the twin's, so it can't treat them differently.
+import json { Json }
 import ./loading { Loading, Slot, slot_count }
 
 pub const length = 192
@@ -21,6 +22,8 @@ pub table Peg | letter: Str | position: Int {
   e           | "E"         | 159
   f           | "F"         | 184
 }
+
+pub Peg is Json
 
 pub fn slot_position(slot: Slot) -> Int { 24 + 18 * slot }
 

@@ -1,5 +1,6 @@
 // Dealing a log. The dealer proposes loadings at random, and one is used only if its pegs tell it
 // apart from every other loading that its clue allows, and its toss would show each of them up.
+import json { Json }
 import random
 import ./caber { Peg }
 import ./clue { Clue }
@@ -18,6 +19,10 @@ pub table Level | title: Str | plugs: Int | totals: [Int] {
   open          | "Open"     | 2          | []
   champion      | "Champion" | 3          | [12, 13, 14, 15, 16, 17, 18, 19, 20, 21]
 }
+
+pub Level is Json
+
+pub fn Level.next(self) -> Level? { Level.all.get(Int(self) + 1) }
 
 pub type Puzzle { pub readonly clue: Clue, pub readonly hidden: Loading }
   claim @clue.allows(@hidden)

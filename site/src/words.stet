@@ -91,3 +91,13 @@ pub fn parting(twin: Ending, gap_inches: F64) -> Text {
 
   "{fate}. Their tips were as much as {(gap_inches / 12.0).to_fixed(0)} feet apart."
 }
+
+pub fn score(results: [Bool]) -> Text {
+  wins = results.count(is_won => is_won)
+  streak = results.size - 1 - (results.find_last_where(is_won => not is_won) else -1)
+  "{wins} of {results.size} solved{if streak >= 2 { ", and {streak} in a row" } else { "" }}"
+}
+
+expect score([true, false, true, true]) == "3 of 4 solved, and 2 in a row"
+expect score([true, true, false]) == "2 of 3 solved"
+expect score([true, true, true]) == "3 of 3 solved, and 3 in a row"

@@ -8,6 +8,7 @@
   justify-content: center;
   gap: 1rem 2.5rem;
   min-height: 12.5rem;
+  outline: none;
   padding: 1rem clamp(1rem, 3vw, 2.5rem);
 }
 

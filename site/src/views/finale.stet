@@ -1,10 +1,17 @@
 // The screen that plays the toss, and then says how it went.
 import icons { Icon }
 import ../game
+import ../puzzle { Level }
 import ../toss
 import ./field
 import ./frames
 import ./outcome
+
+fn go_on(level: Level) {
+  game.next_log()
+  game.choose_level(level)
+  Window.focus("clue")
+}
 
 pub view Finale() {
   live heave = toss.perfect_heave(game.original_body)
@@ -31,14 +38,20 @@ pub view Finale() {
       frame={@frame}
       is_cheering={@is_over and game.round.is_won()}
     />
-    <section class="panel result" aria-label="Result" aria-live="polite">
+    <section class="panel result" id="result" tabindex="-1" aria-label="Result" aria-live="polite">
       if @is_over {
         <outcome.Outcome original={@original} twin={@twin}>
-          <button on.click={@seconds = 0.0}><Icon name={icons.rotate_ccw}/>"Watch again"</button>
+          <button class="primary" on.click={go_on(game.level)}>"Next log"</button>
+          if game.round.is_won() and game.level.next() is some(harder) {
+            <button on.click={go_on(harder)}>"Move up to {harder.title}"</button>
+          }
+          <button class="ghost" on.click={@seconds = 0.0}>
+            <Icon name={icons.rotate_ccw}/>"Watch again"
+          </button>
         </outcome.Outcome>
       } else {
         <p class="suspense">"The same run, and the same heave…"</p>
-        <button autofocus on.click={skip()}>"Skip to the result"</button>
+        <button on.click={skip()}>"Skip to the result"</button>
       }
     </section>
   </main>

@@ -29,7 +29,7 @@ test "a guess is questioned before it's tossed, and can be taken back" {
   tab.click("Keep looking")
   expect tab.count(css(".field")) == 0 and tab.value("Slot 5") == "7"
   toss_on_a_guess(tab)
-  expect tab.count(css(".field")) == 1
+  expect tab.count(css(".field")) == 1 and tab.is_focused(css(".result"))
 }
 
 test "the right twin tumbles with the log all the way over" {

@@ -3,24 +3,26 @@ import widgets/dialog
 import ../game
 import ../words
 
+fn confirm_guess() -> Bool {
+  await dialog.confirm(
+    "Toss it anyway?",
+    detail: "The times so far don't show that your twin is right, and this log gets only one toss.",
+    accept: "Toss anyway",
+    decline: "Keep looking",
+  )
+}
+
 pub view VerdictPanel() {
   live advice = game.evidence.advice(game.round.twin)
 
   fn toss() {
-    if @advice is not :toss_it {
-      detail =
-        "The times so far don't show that your twin is right, and this log gets only one toss."
-      if not await dialog.confirm(
-        "Toss it anyway?",
-        detail: detail,
-        accept: "Toss anyway",
-        decline: "Keep looking",
-      ) {
-        return
-      }
-    }
+    asked_about = copy game.round
+    if @advice is not :toss_it and not await confirm_guess() { return }
 
+    // Another tab may have changed the round while the question was open.
+    if game.round != asked_about { return }
     game.toss()
+    Window.focus("result")
   }
 
   <section class="panel verdict" aria-labelledby="verdict-title">

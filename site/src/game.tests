@@ -1,0 +1,98 @@
+import test_tabs { css, open_tab, wait }
+import ./helpers { time_from, toss_on_a_guess }
+
+with test_tabs
+
+test "a reload keeps the notebook and the twin" {
+  tab = open_tab("/")
+  time_from(tab, "B")
+  tab.type("Slot 4", "9")
+  tab.reload()
+  expect tab.texts(css(".notebook td")) == ["B", "9.819 s", "9.818 s", "1 ms fast"]
+  expect tab.value("Slot 4") == "9"
+}
+
+test "a reload in the middle of a toss doesn't give another" {
+  tab = open_tab("/")
+  tab.type("Slot 4", "9")
+  toss_on_a_guess(tab)
+  wait(2s)
+  tab.reload()
+  tab.click("Skip to the result")
+  expect tab.is_visible("They parted ways.") and not tab.is_visible("Move up to Amateur")
+  tab.click("Next log")
+  expect tab.texts(css(".score")) == ["0 of 1 solved"]
+  expect tab.has_text(css(".clue"), "Log 2 ") and tab.is_focused(css(".clue"))
+  expect tab.count(css(".poured")) == 0
+}
+
+test "a win leads up a level, and each level keeps its own log and score" {
+  tab = open_tab("/")
+  tab.type("Slot 5", "7")
+  toss_on_a_guess(tab)
+  tab.click("Skip to the result")
+  tab.click("Move up to Amateur")
+  expect tab.texts(css(".brief p"))
+    == ["Log 1 has been doctored. It hides 2 plugs of lead, weighing 9 lb in all."]
+  tab.type("Slot 6", "5")
+  tab.type("Slot 7", "3")
+  expect tab.texts(css(".tally")) == ["2 of 2 plugs", "8 of 9 lb"]
+    and tab.is_disabled("Toss the caber")
+  tab.click("Novice")
+  expect tab.texts(css(".score")) == ["1 of 1 solved"] and tab.count(css(".poured")) == 0
+  tab.click("Amateur")
+  tab.type("Slot 7", "4")
+  toss_on_a_guess(tab)
+  tab.click("Skip to the result")
+  expect tab.is_visible("They turned as one!")
+}
+
+test "changing level in the middle of a timing notes it on neither log" {
+  tab = open_tab("/")
+  tab.click("Hang from peg A")
+  wait(4s)
+  tab.click("Open")
+  wait(6s)
+  expect tab.count(css(".peg-chip")) == 0
+  tab.click("Novice")
+  wait(6s)
+  expect tab.count(css(".peg-chip")) == 0
+}
+
+test "two tabs that time and load at once share one round, and one toss" {
+  (one, other) = (open_tab("/"), open_tab("/"))
+  one.click("Hang from peg A")
+  other.click("Hang from peg D")
+  other.type("Slot 4", "9")
+  wait(6s)
+  expect one.texts(css(".peg-chip")) == ["D", "A"] and one.value("Slot 4") == "9"
+  toss_on_a_guess(one)
+  wait(9s)
+  expect other.is_visible("They parted ways.")
+}
+
+test "a question that was left open doesn't toss a twin that another tab has since changed" {
+  (one, other) = (open_tab("/"), open_tab("/"))
+  one.type("Slot 4", "9")
+  one.click("Toss the caber")
+  other.type("Slot 4", "2")
+  one.click("Toss anyway")
+  expect one.count(css(".field")) == 0 and one.value("Slot 4") == "2"
+}
+
+test "a save that can't be read gives a new game" {
+  tab = open_tab("/")
+  tab.store(:local, "loaded-caber", `{"level": "novice", "levels": {"novice": {"twin": [99]}}}`)
+  tab.reload()
+  expect tab.has_text(css(".clue"), "Log 1 ") and tab.count(css(".poured")) == 0
+}
+
+test "the game can be played when nothing can be saved" {
+  tab = open_tab("/")
+  tab.set_storage_full(true)
+  time_from(tab, "A")
+  tab.type("Slot 5", "7")
+  tab.click("Toss the caber")
+  tab.click("Skip to the result")
+  expect tab.is_visible("They turned as one!")
+}

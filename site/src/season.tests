@@ -1,0 +1,31 @@
+import ./loading { Pounds, Slot }
+
+type Move = pour(Slot, Pounds) | time(Peg) | toss
+
+const dealt = puzzle.deal(:novice, 1)
+
+test "a round that's saved after any moves is resumed just as it was" (moves: List<Move>) {
+  var round = Round(dealt)
+  for move in moves {
+    match move {
+      :pour(slot, pounds) => round.set_plug(slot, pounds)
+      :time(peg) => round.record_time(peg)
+      :toss => round.toss()
+    }
+
+    saved = json.decode<Progress>(json.encode(Progress {}.keeping(round)))
+    expect saved.resume(dealt) == round
+  }
+}
+
+test "a save that claims an impossible toss is resumed before the toss" {
+  round = Progress { timed: [:a, :a], is_tossed: true }.resume(dealt)
+  expect not round.is_tossed and round.timed == [Peg.a]
+}
+
+test "a log that hasn't been tossed can't be left behind" {
+  progress = Progress { results: [false], twin: dealt.hidden }
+  expect progress.after(progress.resume(dealt)) == progress
+  tossed = Progress { ..progress, is_tossed: true }
+  expect tossed.after(tossed.resume(dealt)) == Progress { results: [false, true] }
+}
