@@ -111,3 +111,24 @@ body { background: var(--paper) }
   color: var(--primary-foreground);
   font: 700 0.8125rem var(--font-sans);
 }
+
+@media (max-width: 68rem) {
+  .workshop {
+    grid-template:
+      "brief brief" auto
+      "swing chart" minmax(21rem, 1fr)
+      "swing bench" auto
+      "notebook verdict" auto
+      / minmax(0, 4fr) minmax(0, 5fr);
+  }
+}
+
+/* On a phone the chart stays next to the bench, so that the dot can be watched as lead is poured. */
+@media (max-width: 46rem) {
+  :root { --panel-padding: 0.75rem }
+  .page { padding-inline: 0.5rem }
+  .masthead { gap: 0.25rem }
+  .masthead h1 { flex: 1; font-size: 1.625rem }
+  .masthead [role="tablist"] { order: 1; width: 100%; justify-content: space-between }
+  .workshop { grid-template: "brief" "swing" "chart" "bench" "notebook" "verdict" / minmax(0, 1fr) }
+}

@@ -4,6 +4,7 @@ import ./game
 import ./puzzle { Level }
 import ./views/bench
 import ./views/finale
+import ./views/help
 import ./views/notebook
 import ./views/plot
 import ./views/swing
@@ -23,6 +24,7 @@ view Page() {
       >
         view label(level) { "{level.title}" }
       </tabs.Tabs>
+      <help.HelpButton/>
     </header>
     <tabs.Panel id="levels" class="stage">
       // The key starts the rig and the toss afresh for each log.

@@ -1,5 +1,5 @@
-import test_tabs { BrowserTab, css, open_tab, wait }
-import ./helpers { attribute, number, time_from }
+import test_tabs { BrowserTab, css, open_blank_tab, open_tab, wait }
+import ./helpers { attribute, number, time_from, toss_on_a_guess }
 
 with test_tabs
 
@@ -158,4 +158,64 @@ test "the advice says which way the log is from the twin" {
     == ["{steer} 0.21 in nearer the butt, and its spread is 0.75 in wider."]
   tab.type("Slot 5", "7")
   expect tab.has_text(css(".advice"), "Toss it!")
+}
+
+test "the help opens and closes" {
+  tab = open_tab("/")
+  tab.click("How to play")
+  expect tab.has_text(css("dialog"), "You get one toss.")
+  tab.click("Got it")
+  expect tab.count(css("dialog")) == 0
+}
+
+test "with reduced motion, times and the toss come at once, and nothing swings" {
+  tab = open_blank_tab()
+  tab.set_reduced_motion(true)
+  tab.visit("/")
+  tab.click("Hang from peg A")
+  expect tab.texts(css(".reading")) == ["10.698 s", "10.862 s"]
+    and tab.texts(css(".peg-chip")) == ["A"]
+  before = angle(tab, "original")
+  wait(300ms)
+  expect angle(tab, "original") == before
+  tab.type("Slot 5", "7")
+  tab.click("Toss the caber")
+  expect tab.is_visible("They turned as one!")
+}
+
+test "both screens fit a phone, a tablet and a laptop" {
+  set_time_limit(120s)
+  tab = open_tab("/")
+  tab.set_reduced_motion(true)
+  tab.resize(each(340, 768, 1100), 800)
+  tab.click("Amateur")
+  tab.click("Hang from peg C")
+  tab.type("Slot 1", "8")
+  tab.type("Slot 2", "1")
+  expect not tab.overflows_horizontally(css("html"))
+  expect tab.bounding_box(css(".notebook table")).width <= tab.bounding_box(css(".notebook")).width
+  toss_on_a_guess(tab)
+  expect not tab.overflows_horizontally(css("html"))
+}
+
+test "pressing an ingot, or dragging to one, pours up to that ingot" {
+  set_time_limit(120s)
+  tab = open_tab("/")
+  tab.resize(1360, 800)
+  slider = tab.bounding_box("Slot 3")
+  for pounds in [4, 9, 1] {
+    ingot = tab.bounding_box(css(".slot:nth-of-type(3) i:nth-child({10 - pounds})"))
+    tab.point_at("Slot 3", slider.width / 2.0, ingot.y + ingot.height / 2.0 - slider.y)
+    if pounds == 4 { tab.pointer_down() }
+    expect tab.value("Slot 3") == "{pounds}" and tab.count(css(".poured")) == pounds
+  }
+
+  tab.pointer_up()
+  tab.press("up")
+  expect tab.count(css(".poured")) == 2
+}
+
+test "random play breaks nothing" {
+  set_time_limit(120s)
+  open_tab("/").run_random_steps(80)
 }

@@ -19,11 +19,9 @@ pub view Finale() {
   live twin = toss.flight(game.twin_body, @heave)
   live last_frame = max(@original.poses.size, @twin.poses.size) - 1
 
-  var seconds = 0.0
+  var seconds = if frames.wants_stillness() { F64.infinity() } else { 0.0 }
   live frame = (@seconds * toss.frames_a_second).to_int_clamped(0, @last_frame)
   live is_over = @frame == @last_frame
-
-  fn skip() { @seconds = F64(@last_frame + 1) / toss.frames_a_second }
 
   task play {
     run while not @is_over
@@ -51,7 +49,7 @@ pub view Finale() {
         </outcome.Outcome>
       } else {
         <p class="suspense">"The same run, and the same heave…"</p>
-        <button on.click={skip()}>"Skip to the result"</button>
+        <button on.click={@seconds = F64.infinity()}>"Skip to the result"</button>
       }
     </section>
   </main>

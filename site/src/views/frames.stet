@@ -11,3 +11,6 @@ pub fn animate(step: fn(F64)) {
     last_time = now
   }
 }
+
+// Someone who has asked for less motion gets each result at once, as a still picture.
+pub fn wants_stillness() -> Bool { Window.matches_media("(prefers-reduced-motion: reduce)") }

@@ -1,5 +1,7 @@
 .chart { display: flex; flex-direction: column; padding-bottom: 0.5rem }
 
+.key { margin: 0 0 0.5rem; color: var(--muted-foreground); font-size: 0.75rem }
+
 .axes {
   flex: 1;
   display: grid;

@@ -38,6 +38,9 @@ pub view ChartPanel() {
         </button>
       </div>
     </header>
+    <p class="key">
+      "A timing draws a curve. A numbered trail shows where lead in that slot moves the twin."
+    </p>
     <div class="axes">
       <span class="axis up">"← bunched · spread, in inches · wide →"</span>
       <svg

@@ -7,10 +7,18 @@ import ./frames
 import ./log
 import ./scenery
 
+// Any log has been hoisted and timed after this many seconds on screen.
+const longest_timing = 10.0
+
 pub view SwingPanel() {
   var rig = Rig()
+  var is_still = false
 
-  fn move_to(peg: Peg?) { @rig.move_to(peg, game.original_body, game.twin_body) }
+  fn move_to(peg: Peg?) {
+    @rig.move_to(peg, game.original_body, game.twin_body)
+    @is_still = frames.wants_stillness()
+    if @is_still { advance(longest_timing) }
+  }
 
   fn advance(seconds: F64) {
     @rig.advance(seconds)
@@ -21,7 +29,7 @@ pub view SwingPanel() {
   }
 
   task swing {
-    run while @rig.is_moving()
+    run while @rig.is_moving() and not @is_still
 
     await frames.animate(seconds => advance(seconds))
   }
@@ -29,7 +37,7 @@ pub view SwingPanel() {
   task follow_twin {
     restart on game.twin_body
 
-    @rig.rewind(game.original_body)
+    if not @is_still { @rig.rewind(game.original_body) }
   }
 
   <section class="panel swing" aria-labelledby="swing-title">
