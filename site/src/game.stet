@@ -40,6 +40,8 @@ pub fn empty_twin() {
   })
 }
 
+pub fn ask_for_hint() { play(round => round.ask_for_hint()) }
+
 pub fn toss() { play(round => round.toss()) }
 
 pub fn next_log() { save(@progress.after(@round)) }

@@ -96,3 +96,22 @@ test "the game can be played when nothing can be saved" {
   tab.click("Skip to the result")
   expect tab.is_visible("They turned as one!")
 }
+
+test "a hint is offered after two timings, names a plugged slot, and is owned up to" {
+  tab = open_tab("/")
+  tab.click("Amateur")
+  time_from(tab, "A")
+  expect not tab.is_visible("Hint")
+  time_from(tab, "C")
+  expect tab.count(css(".hint")) == 0
+  tab.click("Hint")
+  tab.reload()
+  expect tab.texts(css(".hint")) == ["Hint: slot 6 has a plug"]
+  tab.type("Slot 6", "5")
+  tab.type("Slot 7", "4")
+  tab.click("Toss the caber")
+  tab.click("Skip to the result")
+  expect tab.is_visible("You found every pound of lead, with times from 2 pegs and a hint.")
+  tab.click("Next log")
+  expect tab.count(css(".hint")) == 0
+}

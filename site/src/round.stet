@@ -8,6 +8,7 @@ pub type Round {
   pub readonly puzzle: Puzzle,
   pub readonly twin: Loading = loading.bare(),
   pub readonly timed: List<Peg> = [],
+  pub readonly is_hinted: Bool = false,
   pub readonly is_tossed: Bool = false,
 }
   // A twin that the clue rules out might tumble just like the log, and so prove a wrong answer.
@@ -32,6 +33,20 @@ pub fn Round.record_time(edit self, peg: Peg) {
   }
 
   if not @is_tossed and not @timed.has(peg) { @timed.push(peg) }
+}
+
+pub fn Round.ask_for_hint(edit self) {
+  claim identical(self, Round { ..old self, is_hinted: old @is_hinted or not @is_tossed })
+
+  if not @is_tossed { @is_hinted = true }
+}
+
+// The hint, once it has been asked for, is a slot that has a plug in it: the nearest to the tip.
+pub fn Round.hint(self) -> Slot? {
+  claim if result is some(slot) { @is_hinted and @puzzle.hidden[slot] > 0 }
+
+  if not @is_hinted { return none }
+  try @puzzle.hidden.find_where(pounds => pounds > 0)
 }
 
 pub fn Round.can_toss(self) -> Bool { not @is_tossed and @puzzle.clue.allows(@twin) }

@@ -15,6 +15,7 @@ pub data Progress {
   results: List<Bool> = [],
   twin: Loading = loading.bare(),
   timed: List<Peg> = [],
+  is_hinted: Bool = false,
   is_tossed: Bool = false,
 }
 
@@ -27,12 +28,19 @@ pub fn Progress.resume(self, puzzle: Puzzle) -> Round {
   var round = Round(puzzle)
   for slot, pounds in @twin { round.set_plug(slot, pounds) }
   for peg in @timed { round.record_time(peg) }
+  if @is_hinted { round.ask_for_hint() }
   if @is_tossed { round.toss() }
   round
 }
 
 pub fn Progress.keeping(self, round: Round) -> Progress {
-  Progress { results: @results, twin: round.twin, timed: round.timed, is_tossed: round.is_tossed }
+  Progress {
+    results: @results,
+    twin: round.twin,
+    timed: round.timed,
+    is_hinted: round.is_hinted,
+    is_tossed: round.is_tossed,
+  }
 }
 
 // The only way on to the next log is to toss this one.

@@ -1,6 +1,6 @@
 import ./loading { Pounds, Slot }
 
-type Move = pour(Slot, Pounds) | time(Peg) | toss
+type Move = pour(Slot, Pounds) | time(Peg) | ask | toss
 
 const dealt = puzzle.deal(:novice, 1)
 
@@ -10,6 +10,7 @@ test "a round that's saved after any moves is resumed just as it was" (moves: Li
     match move {
       :pour(slot, pounds) => round.set_plug(slot, pounds)
       :time(peg) => round.record_time(peg)
+      :ask => round.ask_for_hint()
       :toss => round.toss()
     }
 

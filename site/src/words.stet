@@ -74,12 +74,13 @@ pub fn loading_text(plugs: Loading) -> Text {
   parts.join(", ")
 }
 
-pub fn victory(pegs: Int) -> Text {
+pub fn victory(pegs: Int, is_hinted: Bool) -> Text {
   if pegs == 0 {
     return "You found the lead without timing a single swing. The judges are suspicious."
   }
 
-  "You found every pound of lead, with times from {pegs.with_noun("peg", "pegs")}."
+  help = if is_hinted { " and a hint" } else { "" }
+  "You found every pound of lead, with times from {pegs.with_noun("peg", "pegs")}{help}."
 }
 
 pub fn parting(twin: Ending, gap_inches: F64) -> Text {

@@ -13,6 +13,7 @@
   font-weight: 700;
 }
 
+.hint { font-size: 0.8125rem }
 .gap { font-weight: 600 }
 .in-step { color: var(--good) }
 .suspects { margin: auto 0 0; padding-top: 0.5rem; color: var(--muted-foreground) }

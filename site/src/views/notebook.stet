@@ -1,5 +1,6 @@
 // The notebook, which compares the two logs' times from each peg that has been used.
 import fields
+import icons { Icon }
 import extra/data_table
 import ../caber { Peg }
 import ../game
@@ -24,7 +25,18 @@ pub view NotebookPanel() {
   live table = data_table.table(@entries, entry => entry.peg.name, @columns)
 
   <section class="panel notebook" aria-labelledby="notebook-title">
-    <header><h2 id="notebook-title">"Notebook"</h2></header>
+    <header>
+      <h2 id="notebook-title">"Notebook"</h2>
+      <div aria-live="polite">
+        if game.round.hint() is some(slot) {
+          <span class="badge warning hint">"Hint: slot {slot + 1} has a plug"</span>
+        } else if game.round.timed.size >= 2 {
+          <button class="ghost small" on.click={game.ask_for_hint()}>
+            <Icon name={icons.lightbulb}/>"Hint"
+          </button>
+        }
+      </div>
+    </header>
     <data_table.Table
       table={@table}
       label="Times"

@@ -11,7 +11,7 @@ pub view Outcome(original: Flight, twin: Flight, children: view()) {
   <div class="summary">
     if game.round.is_won() {
       <h2 class="won">"They turned as one!"</h2>
-      <p>{words.victory(game.round.timed.size)}</p>
+      <p>{words.victory(game.round.timed.size, game.round.is_hinted)}</p>
     } else {
       peg = game.round.most_telling_peg()
       lag = game.twin_body.time(peg) - game.original_body.time(peg)
