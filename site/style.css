@@ -31,7 +31,7 @@
 .peg-e { --peg-color: #8457cf }
 .peg-f { --peg-color: #c23b88 }
 
-body { background: var(--paper) }
+html, body { background: var(--paper) }
 
 /* The band along the top is a tartan. */
 .page::before {
@@ -65,7 +65,7 @@ body { background: var(--paper) }
   display: grid;
   grid-template:
     "brief brief brief" auto
-    "swing chart notebook" minmax(19rem, 1fr)
+    "swing chart notebook" minmax(18rem, 1fr)
     "swing bench verdict" auto
     / minmax(0, 10fr) minmax(0, 13fr) minmax(20rem, 9fr);
   gap: 0.75rem;
@@ -116,7 +116,7 @@ body { background: var(--paper) }
   .workshop {
     grid-template:
       "brief brief" auto
-      "swing chart" minmax(21rem, 1fr)
+      "swing chart" minmax(23rem, 1fr)
       "swing bench" auto
       "notebook verdict" auto
       / minmax(0, 4fr) minmax(0, 5fr);
@@ -130,5 +130,5 @@ body { background: var(--paper) }
   .masthead { gap: 0.25rem }
   .masthead h1 { flex: 1; font-size: 1.625rem }
   .masthead [role="tablist"] { order: 1; width: 100%; justify-content: space-between }
-  .workshop { grid-template: "brief" "swing" "chart" "bench" "notebook" "verdict" / minmax(0, 1fr) }
+  .workshop { grid-template: "brief" "swing" "chart" 23rem "bench" "notebook" "verdict" / minmax(0, 1fr) }
 }

@@ -74,7 +74,7 @@ test "a timing that's interrupted isn't noted" {
 
 test "the notebook counts the loadings that still fit" {
   tab = open_tab("/")
-  expect tab.is_visible("The clue allows 81 loadings. Timing the log rules them out.")
+  expect tab.is_visible("The clue allows 81 loadings. Each timing rules some out.")
   time_from(tab, "A")
   expect tab.is_visible("Only 1 of the 81 allowed loadings fits the log's times.")
 }
@@ -117,7 +117,7 @@ const log_ring = ".marker:has(.crossing)"
 test "the twin's dot is at its balance and spread, and moves to the end of a slot's trail" {
   tab = open_tab("/")
   expect is_at(tab, place_of(tab, twin_dot), 104.0, 55.0)
-  trail_end = place_of(tab, ".trail:nth-child(2) .marker:has(.tag)")
+  trail_end = place_of(tab, ".trails > :nth-child(2) .marker:has(.tag)")
   tab.type("Slot 2", "9")
   expect place_of(tab, twin_dot) == trail_end
   expect is_at(tab, trail_end, 95.91, 55.38)
@@ -150,12 +150,12 @@ test "the close-up centers on the log, and keeps a distant twin at its edge" {
 test "the advice says which way the log is from the twin" {
   tab = open_tab("/")
   for letter in ["A", "C"] { time_from(tab, letter) }
-  steer = "Load the twin until its dot is in the ring. The log's balance point is"
+  steer = "Steer the twin into the ring, until its times are in step. The log's balance point is"
   expect tab.texts(css(".advice"))
-    == ["{steer} 0.84 in nearer the tip, and its spread is 2.89 in narrower."]
+    == ["{steer} 0.84 inches nearer the tip, and its spread is 2.89 inches narrower."]
   tab.type("Slot 5", "9")
   expect tab.texts(css(".advice"))
-    == ["{steer} 0.21 in nearer the butt, and its spread is 0.75 in wider."]
+    == ["{steer} 0.21 inches nearer the butt, and its spread is 0.75 inches wider."]
   tab.type("Slot 5", "7")
   expect tab.has_text(css(".advice"), "Toss it!")
 }

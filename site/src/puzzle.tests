@@ -57,3 +57,12 @@ test "a log isn't dealt if a wrong answer would tumble within inches of it" {
   expect narrowest_parting(clue, hidden) < 6.0
   expect first_fair(clue, [hidden]) is none
 }
+
+// A save holds only a log's number, so a change to the dealing would swap logs in the middle of
+// play.
+test "each level's first log stays the same" {
+  expect deal(:novice, 1).hidden == [0, 0, 0, 0, 7, 0, 0, 0, 0]
+  expect deal(:amateur, 1).hidden == [0, 0, 0, 0, 0, 5, 4, 0, 0]
+  expect deal(:open, 1).hidden == [0, 6, 0, 7, 0, 0, 0, 0, 0]
+  expect deal(:champion, 1).hidden == [7, 0, 0, 0, 1, 0, 0, 0, 6]
+}

@@ -34,7 +34,7 @@ pub fn lag(milliseconds: Int) -> Text {
 pub fn suspects(left: Int, allowed: Int, timings: Int) -> Text {
   all = allowed.with_commas()
   if timings == 0 {
-    return "The clue allows {all} loadings. Timing the log rules them out."
+    return "The clue allows {all} loadings. Each timing rules some out."
   }
 
   if left == 1 {
@@ -51,7 +51,7 @@ pub fn advice_text(advice: Advice) -> Text {
     :steer(balance, spread) => {
       along = comparison(balance, "nearer the butt", "nearer the tip")
       across = comparison(spread, "wider", "narrower")
-      "Load the twin until its dot is in the ring. The log's balance point is {along}, and its spread is {across}."
+      "Steer the twin into the ring, until its times are in step. The log's balance point is {along}, and its spread is {across}."
     }
     :mind_the_clue =>
       "Your twin keeps time, but its plugs don't fit the clue. Another loading does both."
@@ -62,7 +62,7 @@ pub fn advice_text(advice: Advice) -> Text {
 
 fn comparison(inches: F64, more: Str, less: Str) -> Text {
   if inches.abs() < 0.005 { return "about the same" }
-  "{inches.abs().to_fixed(2)} in {if inches > 0.0 { more } else { less }}"
+  "{inches.abs().to_fixed(2)} inches {if inches > 0.0 { more } else { less }}"
 }
 
 pub fn loading_text(plugs: Loading) -> Text {

@@ -86,6 +86,10 @@
 .tip { left: 1.5% }
 .butt { right: 1.5% }
 
+@media (max-height: 46rem) {
+  .slots { --ingot: 0.625rem }
+}
+
 @media (prefers-color-scheme: dark) {
   .ingots i { background: #34303c }
   .slot:hover i { background: #464151 }

@@ -1,4 +1,4 @@
-.notebook { display: flex; flex-direction: column; font-variant-numeric: tabular-nums }
+.notebook { --background: var(--panel); display: flex; flex-direction: column; font-variant-numeric: tabular-nums }
 .notebook :global(th), .notebook :global(td) { height: auto; padding: 0.3125rem 0.375rem; white-space: nowrap }
 
 .peg-chip {

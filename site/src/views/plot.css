@@ -5,7 +5,7 @@
 .axes {
   flex: 1;
   display: grid;
-  grid-template: "up plot" minmax(14rem, 1fr) ". across" auto / auto 1fr;
+  grid-template: "up plot" minmax(11rem, 1fr) ". across" auto / auto 1fr;
   gap: 1.125rem 1.75rem;
   min-height: 0;
 }
@@ -29,7 +29,7 @@ polyline { fill: none; stroke: currentColor; vector-effect: non-scaling-stroke }
 .crossing { fill: none; stroke: var(--original); stroke-width: 2.5 }
 .crossing-name { fill: var(--original); stroke: var(--panel); stroke-width: 4; paint-order: stroke; font-size: 12px }
 
-.trail { color: var(--twin); fill: currentColor; opacity: 0.65; transition: opacity 0.15s }
+.trail { color: var(--twin); fill: currentColor; opacity: 0.75; transition: opacity 0.15s }
 .trail.spare { opacity: 0.25 }
 .trail.plugged { opacity: 0.9 }
 .trail.pointed { opacity: 1; stroke-width: 2 }

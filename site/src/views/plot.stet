@@ -49,14 +49,17 @@ pub view ChartPanel() {
         aria-label="Your twin balances {@twin.balance.to_fixed(1)} inches from its tip, with a spread of {@twin.spread.to_fixed(1)} inches"
       >
         <Grid frame={@frame}/>
-        <svg class="clipped">
-          for slot in 0..slot_count { <Trail slot={slot} frame={@frame}/> }
+        // This inner picture clips what runs off the plot.
+        <svg>
           for peg in game.round.timed { <Curve peg={peg} frame={@frame}/> }
           if @crossing is some(crossing) {
             <Marker point={crossing} frame={@frame}>
               <circle class="crossing" r="10"/><text class="crossing-name" y="24">"log"</text>
             </Marker>
           }
+          <g class="trails">
+            for slot in 0..slot_count { <Trail slot={slot} frame={@frame}/> }
+          </g>
         </svg>
         <TwinDot point={@twin} frame={@frame}/>
       </svg>

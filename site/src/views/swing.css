@@ -36,6 +36,13 @@
 .pegs button.timed { background: var(--peg-color); color: white }
 .pegs button[aria-pressed="true"] { box-shadow: 0 0 0 2px var(--panel), 0 0 0 5px var(--peg-color) }
 
+/* Until a peg has been tried, they pulse for a while to show where to begin. */
+@keyframes invite { to { box-shadow: 0 0 0 0.625rem #0000 } from { box-shadow: 0 0 0 0 var(--primary) } }
+
+@media (prefers-reduced-motion: no-preference) {
+  .inviting button { animation: invite 1.6s ease-out 3 }
+}
+
 .frame { fill: none; stroke: #4c4038; stroke-width: 7; stroke-linecap: round }
 .frame .thin { stroke-width: 3.5 }
 .pin { fill: #f0c75e; stroke: #4a3508; stroke-width: 0.8 }

@@ -53,7 +53,12 @@ pub view SwingPanel() {
 }
 
 view PegPicker(hung: Peg?, on.pick: Peg) {
-  <div class="pegs" role="group" aria-label="Pegs">
+  <div
+    class="pegs"
+    class.inviting={hung is none and game.round.timed.is_empty()}
+    role="group"
+    aria-label="Pegs"
+  >
     <svg viewBox="-4 -9 200 18" aria-hidden="true"><log.Wood is_twin={false}/></svg>
     for peg in Peg.all {
       <button
