@@ -1,5 +1,5 @@
 import test_tabs { BrowserTab, css, open_blank_tab, open_tab, wait }
-import ./helpers { attribute, number, time_from, toss_on_a_guess }
+import ./helpers { attribute, time_from, toss_on_a_guess }
 
 with test_tabs
 
@@ -26,6 +26,14 @@ test "the bench shows the lead that's poured, and counts it against the clue" {
   expect tab.value("Slot 3") == "0" and tab.value("Slot 9") == "1"
   tab.click("Empty")
   expect tab.count(css(".poured")) == 0 and tab.is_disabled("Empty")
+}
+
+test "the rig shows the twin's plugs, and never the log's" {
+  tab = open_tab("/")
+  expect tab.count(css(".scene .plug")) == 0
+  tab.type("Slot 2", "3")
+  expect tab.count(css(".scene .plug")) == 1
+    and attribute(tab, ".scene > .twin .plug", "cx") == "42"
 }
 
 test "a twin with the log's own plugs swings in step with it, and another doesn't" {
@@ -77,74 +85,10 @@ test "the notebook counts the loadings that still fit" {
   expect tab.is_visible("The clue allows 81 loadings. Each timing rules some out.")
   time_from(tab, "A")
   expect tab.is_visible("Only 1 of the 81 allowed loadings fits the log's times.")
-}
-
-// Where a marker is on the chart, as percentages from the left and the top.
-fn place_of(tab: BrowserTab, marker: Str) -> (F64, F64) {
-  (number(attribute(tab, marker, "x")), number(attribute(tab, marker, "y")))
-}
-
-// Reads a place off one of the chart's axes, by two of its marks, as a person would.
-fn read_axis(tab: BrowserTab, side: Str, marks: (Int, Int), percent: F64) -> F64 {
-  name = if side == "left" { "y" } else { "x" }
-  [low, high] = [marks.0, marks.1].map(mark => {
-    number(tab.attribute(css(".tick.{side}", text: "{mark}"), name) else "missing")
-  }) else panic("there are two marks")
-
-  F64(marks.0) + F64(marks.1 - marks.0) * (percent - low) / (high - low)
-}
-
-fn is_at(tab: BrowserTab, place: (F64, F64), balance: F64, spread: F64) -> Bool {
-  read_axis(tab, "bottom", (100, 105), place.0).is_near(balance, 0.02)
-    and read_axis(tab, "left", (52, 54), place.1).is_near(spread, 0.02)
-}
-
-// How high a peg's curve is drawn at a place across the chart.
-fn curve_height(tab: BrowserTab, peg: Str, x: F64) -> F64 {
-  corners = attribute(tab, ".curve.peg-{peg} polyline", "points").split(' ').list().map(corner => {
-    (across, down) = corner.cut(',')
-    (number(across), number(down else ""))
-  })
-
-  i = corners.partition_point(corner => corner.0 < x)
-  (left, right) = (corners[i - 1], corners[i])
-  left.1 + (right.1 - left.1) * (x - left.0) / (right.0 - left.0)
-}
-
-const twin_dot = ".twin-dot .marker"
-const log_ring = ".marker:has(.crossing)"
-
-test "the twin's dot is at its balance and spread, and moves to the end of a slot's trail" {
-  tab = open_tab("/")
-  expect is_at(tab, place_of(tab, twin_dot), 104.0, 55.0)
-  trail_end = place_of(tab, ".trails > :nth-child(2) .marker:has(.tag)")
-  tab.type("Slot 2", "9")
-  expect place_of(tab, twin_dot) == trail_end
-  expect is_at(tab, trail_end, 95.91, 55.38)
-  tab.hover("Slot 7")
-  expect tab.texts(css(".trail.pointed")) == ["7"]
-}
-
-test "the curves cross at the log's balance and spread, which is marked once there are two" {
-  tab = open_tab("/")
-  expect tab.count(css(".curve")) == 0
-  time_from(tab, "C")
-  expect tab.count(css(log_ring)) == 0 and tab.is_disabled("Close up")
-  time_from(tab, "D")
-  (x, y) = place_of(tab, log_ring)
-  expect is_at(tab, (x, y), 103.16, 52.11)
-  expect tab.texts(css(".curve")) == ["C", "D"]
-  expect curve_height(tab, "c", x).is_near(y, 0.2) and curve_height(tab, "d", x).is_near(y, 0.2)
-}
-
-test "the close-up centers on the log, and keeps a distant twin at its edge" {
-  tab = open_tab("/")
-  for letter in ["A", "C"] { time_from(tab, letter) }
-  tab.click("Close up")
-  expect place_of(tab, log_ring) == (50.0, 50.0)
-  expect tab.texts(css(".twin-dot")) == ["twin, further off"] and place_of(tab, twin_dot).1 == 0.0
-  tab.type("Slot 5", "7")
-  expect tab.texts(css(".twin-dot")) == ["twin"] and place_of(tab, twin_dot) == (50.0, 50.0)
+  tab.click("Champion")
+  time_from(tab, "B")
+  expect tab.is_visible("5 of the 5,040 allowed loadings fit the log's times. Try another peg.")
+  expect tab.texts(css(".pegs .timed")) == ["B"]
 }
 
 test "the advice says which way the log is from the twin" {

@@ -50,6 +50,34 @@ test "in the air, the balance point falls freely" {
   expect ((heights[0] - 2.0 * heights[1] + heights[2]) * 36.0).is_near(-386.09, 0.001)
 }
 
+// The angular momentum about a spot on the ground, worked out from point weights and two poses.
+fn momentum_about(
+  spot: F64,
+  weights: [(F64, F64)],
+  before: Pose,
+  after: Pose,
+  seconds: F64,
+) -> F64 {
+  weights.sum(((pounds, along)) => {
+    ((x, y), (next_x, next_y)) = (before.point(along), after.point(along))
+    pounds * (y * (next_x - x) - (x - spot) * (next_y - y)) / seconds
+  })
+}
+
+test "landing keeps the log's angular momentum about the spot where it lands" {
+  weights = [(30.0, 49.0), (30.0, 159.0), (9.0, 24.0), (2.0, 150.0)]
+  body = caber.body_of([9, 0, 0, 0, 0, 0, 0, 2, 0])
+  (heave, instant) = (perfect_heave(body), 0.000001)
+  landed = landing(body, heave)
+  touching = flying(body, heave, landed.seconds)
+  (spot, _) = touching.point(length)
+  pivoted = Pose.holding(length, spot, 0.0, landed.angle + landed.spin * instant)
+  arriving =
+    momentum_about(spot, weights, flying(body, heave, landed.seconds - instant), touching, instant)
+  leaving = momentum_about(spot, weights, touching, pivoted, instant)
+  expect (leaving / arriving).is_near(1.0, 0.001)
+}
+
 test "the widest gap counts the frames after one log has come to rest" {
   still = Flight { poses: [Pose { x: 0.0, y: 0.0, angle: 0.0 }], ending: :turned }
   moving = Flight {

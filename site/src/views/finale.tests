@@ -81,6 +81,8 @@ test "a wrong answer is shown beside the truth, with the peg that gives it away"
     "The log went over, but your twin fell back. Their tips were as much as 31 feet apart. From peg C, your twin swings 162 ms slow.",
   ]
   expect tab.texts(css("figcaption")) == ["The log: 7 lb in slot 5", "Your twin: 9 lb in slot 4"]
+  expect tab.texts(css("figure text")) == ["7", "9"]
+  expect attribute(tab, ".field .plug", "cx") == "78"
   expect attribute(tab, "figure:not(.twin) .plug", "cx") == "96"
     and attribute(tab, "figure.twin .plug", "cx") == "78"
 }
