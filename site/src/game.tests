@@ -80,9 +80,36 @@ test "a question that was left open doesn't toss a twin that another tab has sin
   expect one.count(css(".field")) == 0 and one.value("Slot 4") == "2"
 }
 
-test "a save that can't be read gives a new game" {
+// A save of the second Novice log, in the shape that the page writes.
+fn save_with_twin(slots: Str) -> Text {
+  `{"level":"novice","levels":[["novice",{"results":[true],"twin":[SLOTS],"timed":[],"is_hinted":false,"is_tossed":false}]]}`.replace(
+    "SLOTS",
+    slots,
+  )
+}
+
+test "a save with a lawful twin is read, and written back in the same shape" {
   tab = open_tab("/")
-  tab.store(:local, "loaded-caber", `{"level": "novice", "levels": {"novice": {"twin": [99]}}}`)
+  tab.store(:local, "loaded-caber", save_with_twin("9,0,0,0,0,0,0,0,0"))
+  tab.reload()
+  expect tab.has_text(css(".clue"), "Log 2 ") and tab.count(css(".poured")) == 9
+  tab.type("Slot 9", "1")
+  expect tab.stored(:local, "loaded-caber") == save_with_twin("9,0,0,0,0,0,0,0,1")
+}
+
+test "a save that can't be read gives a new game" {
+  text = each(
+    save_with_twin("10,0,0,0,0,0,0,0,0"),
+    save_with_twin("9,-1,0,0,0,0,0,0,0"),
+    save_with_twin("9,0.5,0,0,0,0,0,0,0"),
+    save_with_twin("[4,5],0,0,0,0,0,0,0,0"),
+    save_with_twin("9,0,0,0,0,0,0,0"),
+    save_with_twin("9,0,0,0,0,0,0,0,0,0"),
+    `{"level": "novice", "levels": {"novice": {"twin": [99]}}}`,
+  )
+
+  tab = open_tab("/")
+  tab.store(:local, "loaded-caber", text)
   tab.reload()
   expect tab.has_text(css(".clue"), "Log 1 ") and tab.count(css(".poured")) == 0
 }
