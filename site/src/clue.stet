@@ -10,6 +10,7 @@ pub fn Clue.allows(self, slots: [Pounds]) -> Bool {
 
 pub fn Clue.loadings(self) -> List<Loading> {
   claim every loading: Loading { result.has(loading) == @allows(loading) }
+  claim result.all_distinct(slots => slots)
 
   fillings(slot_count, @plugs, @lead).map(slots => slots)
 }
@@ -22,6 +23,7 @@ spec fn is_filling(slots: [Pounds], size: Int, plugs: Int, lead: Int?) -> Bool {
 fn fillings(size: Int, plugs: Int, lead: Int?) -> List<List<Pounds>> {
   require size >= 0
   claim every slots: List<Pounds> { result.has(slots) == is_filling(slots, size, plugs, lead) }
+  claim result.all_distinct(slots => slots)
 
   if plugs < 0 or plugs > size or (lead else 0) < 0 { return [] }
   if size == 0 {
@@ -33,6 +35,8 @@ fn fillings(size: Int, plugs: Int, lead: Int?) -> List<List<Pounds>> {
     invariant every slots: List<Pounds> {
       found.has(slots) == (is_filling(slots, size, plugs, lead) and slots[size - 1] < last)
     }
+
+    invariant found.all_distinct(slots => slots)
 
     found.append(fillings_ending(last, size, plugs, lead))
   }
@@ -46,6 +50,8 @@ fn fillings_ending(last: Pounds, size: Int, plugs: Int, lead: Int?) -> List<List
   claim every slots: List<Pounds> {
     result.has(slots) == (is_filling(slots, size, plugs, lead) and slots[size - 1] == last)
   }
+
+  claim result.all_distinct(slots => slots)
 
   rests = fillings(size - 1, plugs - Int(last > 0), lead.map(pounds => pounds - last))
   rests.map(rest => rest + [last])

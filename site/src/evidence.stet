@@ -10,20 +10,33 @@ pub type Evidence { puzzle: Puzzle, timed: List<Peg>, pub readonly suspects: Lis
   }
   // The evidence never rules out the truth.
   claim @suspects.has(@puzzle.hidden)
+  claim @suspects.all_distinct(guess => guess)
 
 pub fn Evidence.new(puzzle: Puzzle, timed: List<Peg>) -> Evidence {
+  claim identical(result.puzzle, puzzle) and result.timed == timed
+
   suspects = puzzle.clue.loadings().filter(guess => keeps_time(puzzle, timed, guess))
   Evidence { puzzle, timed, suspects }
 }
 
 // Whether a loading swings in the log's own time from each of these pegs.
 fn keeps_time(puzzle: Puzzle, timed: [Peg], guess: Loading) -> Bool {
+  claim result == every peg in timed { caber.time(guess, peg) == caber.time(puzzle.hidden, peg) }
+
   timed.all(peg => caber.time(guess, peg) == caber.time(puzzle.hidden, peg))
+}
+
+// The clue and the times leave nothing but the truth.
+spec fn Evidence.is_conclusive(self) -> Bool {
+  every guess: Loading {
+    if @puzzle.clue.allows(guess) and keeps_time(@puzzle, @timed, guess) { guess == @puzzle.hidden }
+  }
 }
 
 // The log can be placed on the chart once it has two curves, and only one suspect is on them.
 pub fn Evidence.located(self) -> Loading? {
   claim result is none or result == @puzzle.hidden
+  claim (result is not none) == (@timed.size >= 2 and @is_conclusive())
 
   if @timed.size >= 2 and @suspects.size == 1 { @suspects[0] } else { none }
 }
@@ -40,6 +53,14 @@ pub type Advice =
 pub fn Evidence.advice(self, twin: Loading) -> Advice {
   // Nobody is told to spend their one toss on a wrong answer.
   claim if result is :toss_it { twin == @puzzle.hidden }
+  claim (result is :toss_it) == (@timed.size >= 1 and @is_conclusive() and twin == @puzzle.hidden)
+  claim (result is :time_a_peg) == @timed.is_empty()
+  claim if result is :rule_out(others) { @suspects.has(twin) and 0 < others == @suspects.size - 1 }
+  claim if result is :mind_the_clue {
+    keeps_time(@puzzle, @timed, twin) and not @puzzle.clue.allows(twin)
+  }
+
+  claim if result is :steer(_, _) { not keeps_time(@puzzle, @timed, twin) }
 
   if @timed.is_empty() { return :time_a_peg }
   if @suspects.has(twin) {
@@ -50,4 +71,13 @@ pub fn Evidence.advice(self, twin: Loading) -> Advice {
   if keeps_time(@puzzle, @timed, twin) { return :mind_the_clue }
   (goal, now) = (caber.body_of(found), caber.body_of(twin))
   :steer(goal.balance() - now.balance(), goal.spread() - now.spread())
+}
+
+// Nobody has to guess. Once every peg has been timed, the log is ringed, the right twin is told to
+// toss, and no twin is sent to look for another peg.
+pub proof fn six_pegs_settle_it(evidence: Evidence, twin: Loading) {
+  require every peg in Peg.all { evidence.timed.has(peg) }
+  claim evidence.located() == evidence.puzzle.hidden
+  claim evidence.advice(evidence.puzzle.hidden) is :toss_it
+  claim evidence.advice(twin) is :toss_it | :steer(_, _) | :mind_the_clue
 }

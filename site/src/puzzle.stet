@@ -56,6 +56,13 @@ pub fn first_fair(clue: Clue, proposals: [Loading]) -> Puzzle? {
 
 // A level and a number always give the same log, so friends can compare notes.
 pub fn deal(level: Level, number: Int) -> Puzzle {
+  claim result.clue.plugs == level.plugs and level.plugs > 0
+  claim if result.clue.lead is some(lead) {
+    level.totals.has(lead)
+  } else {
+    level.totals.is_empty()
+  }
+
   var rng = random.stream(number, Int(level))
   clue = Clue { plugs: level.plugs, lead: rng.choice(level.totals) }
   var proposals = clue.loadings()

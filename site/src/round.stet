@@ -13,6 +13,11 @@ pub type Round {
 }
   // A twin that the clue rules out might tumble just like the log, and so prove a wrong answer.
   claim if @is_tossed { @puzzle.clue.allows(@twin) }
+  // These bind every move, including one that's added later.
+  claim every method { identical(@puzzle, old @puzzle) }
+  claim every method {
+    if old @is_tossed { identical(self, old self) }
+  }
 
 pub fn Round.new(puzzle: Puzzle) -> Round { Round { puzzle } }
 
@@ -43,7 +48,10 @@ pub fn Round.ask_for_hint(edit self) {
 
 // The hint, once it has been asked for, is a slot that has a plug in it: the nearest to the tip.
 pub fn Round.hint(self) -> Slot? {
-  claim if result is some(slot) { @is_hinted and @puzzle.hidden[slot] > 0 }
+  claim (result is not none) == (@is_hinted and @puzzle.clue.plugs > 0)
+  claim if result is some(slot) {
+    @puzzle.hidden[slot] > 0 and every nearer in 0..slot { @puzzle.hidden[nearer] == 0 }
+  }
 
   if not @is_hinted { return none }
   try @puzzle.hidden.find_where(pounds => pounds > 0)
@@ -58,10 +66,24 @@ pub fn Round.toss(edit self) {
   if @can_toss() { @is_tossed = true }
 }
 
-pub fn Round.is_won(self) -> Bool { @is_tossed and @twin == @puzzle.hidden }
+pub fn Round.is_won(self) -> Bool {
+  // Before the toss, this can't be used to try out a twin.
+  claim if result { @is_tossed }
+
+  @is_tossed and @twin == @puzzle.hidden
+}
+
+spec fn Round.time_apart(self, peg: Peg) -> Int {
+  (caber.time(@twin, peg) - caber.time(@puzzle.hidden, peg)).abs()
+}
 
 // The peg from which the twin is furthest out of step.
 pub fn Round.most_telling_peg(self) -> Peg {
+  claim every peg in Peg.all { @time_apart(peg) <= @time_apart(result) }
+
+  // Someone who has lost is never sent to a peg from which the two logs look alike.
+  claim if @is_tossed and not @is_won() { @time_apart(result) >= 10 }
+
   Peg.all.max_by(peg => (caber.time(@twin, peg) - caber.time(@puzzle.hidden, peg)).abs())
     else panic("a log has pegs")
 }
