@@ -13,6 +13,7 @@ pub type Round {
 }
   // A twin that the clue rules out might tumble just like the log, and so prove a wrong answer.
   claim if @is_tossed { @puzzle.clue.allows(@twin) }
+  claim @timed.all_distinct(peg => peg)
   // These bind every move, including one that's added later.
   claim every method { identical(@puzzle, old @puzzle) }
   claim every method {

@@ -25,6 +25,11 @@ pub fn Progress.log_number(self) -> Int { @results.size + 1 }
 
 // This makes the saved moves again, so a save that has been edited can't break a round's rules.
 pub fn Progress.resume(self, puzzle: Puzzle) -> Round {
+  claim identical(result.puzzle, puzzle) and result.twin == @twin and result.is_hinted == @is_hinted
+  claim result.is_tossed == (@is_tossed and puzzle.clue.allows(@twin))
+  claim every peg in Peg.all { result.timed.has(peg) == @timed.has(peg) }
+  claim if @timed.all_distinct(peg => peg) { result.timed == @timed }
+
   var round = Round(puzzle)
   for slot, pounds in @twin { round.set_plug(slot, pounds) }
   for peg in @timed { round.record_time(peg) }
@@ -41,6 +46,11 @@ pub fn Progress.keeping(self, round: Round) -> Progress {
     is_hinted: round.is_hinted,
     is_tossed: round.is_tossed,
   }
+}
+
+// The page rebuilds its round from the save after every move, and gets back the very same one.
+pub proof fn a_kept_round_resumes(progress: Progress, round: Round) {
+  claim identical(progress.keeping(round).resume(round.puzzle), round)
 }
 
 // The only way on to the next log is to toss this one.
