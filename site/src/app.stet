@@ -11,6 +11,9 @@ import ./views/swing
 import ./views/verdict
 import ./words
 
+// No handler, not even one that's added later, writes the save except by making a move.
+claim never uses Storage.set except [game.play]
+
 view Page() {
   <div class="page">
     <header class="masthead">

@@ -3,26 +3,26 @@
 import storage
 import ./caber { Peg }
 import ./evidence { Evidence }
-import ./loading { Pounds, Slot, slot_count }
-import ./puzzle { Level }
+import ./loading { Pounds, Slot }
+import ./puzzle { Deal, Level }
 import ./round { Round }
-import ./season { Progress, Season }
+import ./season { Move, Season }
 
-live saved = storage.slot("loaded-caber", Season {})
-live progress = @saved.value.progress()
+live saved = storage.slot("loaded-caber", Season())
+live progress = @saved.value.progress(@level)
 
 pub live level = @saved.value.level
 pub live log_number = @progress.log_number()
 pub live results = @progress.results
 
 // These stay the same while the twin is loaded, so the searches aren't run again for each pound.
-live dealt = puzzle.deal(@level, @log_number)
+live dealt = Deal(@level, @log_number)
 live timed = @round.timed
-pub live allowed = @dealt.clue.loadings()
-pub live evidence = Evidence(@dealt, @timed)
+pub live allowed = @dealt.puzzle.clue.loadings()
+pub live evidence = Evidence(@dealt.puzzle, @timed)
 
-pub live round = @progress.resume(@dealt)
-pub live original_body = caber.body_of(@dealt.hidden)
+pub live round = @progress.resume(@dealt.puzzle)
+pub live original_body = caber.body_of(@dealt.puzzle.hidden)
 pub live twin_body = caber.body_of(@round.twin)
 
 // The slot that the pointer or the focus is on.
@@ -30,31 +30,22 @@ pub var pointed_slot: Slot? = none
 
 pub fn point_at(slot: Slot?) { @pointed_slot = slot }
 
-pub fn record_time(peg: Peg) { play(round => round.record_time(peg)) }
+pub fn record_time(peg: Peg) { play(:record_time(peg)) }
 
-pub fn set_plug(slot: Slot, pounds: Pounds) { play(round => round.set_plug(slot, pounds)) }
+pub fn set_plug(slot: Slot, pounds: Pounds) { play(:set_plug(slot, pounds)) }
 
-pub fn empty_twin() {
-  play(round => {
-    for slot in 0..slot_count { round.set_plug(slot, 0) }
-  })
-}
+pub fn empty_twin() { play(:empty_twin) }
 
-pub fn ask_for_hint() { play(round => round.ask_for_hint()) }
+pub fn ask_for_hint() { play(:ask_for_hint) }
 
-pub fn toss() { play(round => round.toss()) }
+pub fn toss() { play(:toss(@round.twin)) }
 
-pub fn next_log() { save(@progress.after(@round)) }
+pub fn next_log() { play(:next_log) }
 
-pub fn choose_level(chosen: Level) { @saved.change(it => it.level = chosen) }
+pub fn choose_level(chosen: Level) { play(:choose_level(chosen)) }
 
-fn play(move: fn(edit Round)) {
-  var changed = copy @round
-  move(edit changed)
-  save(@progress.keeping(changed))
-}
-
-fn save(newest: Progress) {
-  current = @level
-  @saved.change(it => it.levels[current] = copy newest)
+// The move is made on the newest save, which this tab may not have heard of.
+fn play(move: Move) {
+  seen = @dealt
+  @saved.change(it => it.make(move, seen))
 }

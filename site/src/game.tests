@@ -1,5 +1,7 @@
-import test_tabs { css, open_tab, wait }
+import json
+import test_tabs { BrowserTab, css, open_tab, wait }
 import ./helpers { time_from, toss_on_a_guess }
+import ./season { Progress }
 
 with test_tabs
 
@@ -78,6 +80,50 @@ test "a question that was left open doesn't toss a twin that another tab has sin
   other.type("Slot 4", "2")
   one.click("Toss anyway")
   expect one.count(css(".field")) == 0 and one.value("Slot 4") == "2"
+}
+
+// Another tab writes this, and a tab that's frozen or in the back/forward cache doesn't hear it.
+fn miss_a_save(tab: BrowserTab, progress: Progress) {
+  text =
+    `{"level":"novice","levels":[["novice",PROGRESS]]}`.replace("PROGRESS", json.encode(progress))
+  tab.store(:local, "loaded-caber", text, is_heard: false)
+}
+
+test "a tab that missed a toss can't take it back" {
+  tab = open_tab("/")
+  tab.type("Slot 4", "9")
+  miss_a_save(tab, Progress { twin: [0, 0, 0, 9, 0, 0, 0, 0, 0], is_tossed: true })
+  tab.click(each("Empty", "Plug slot 5"))
+  tab.click("Skip to the result")
+  expect tab.texts(css("figcaption")) == ["The log: 7 lb in slot 5", "Your twin: 9 lb in slot 4"]
+}
+
+test "a tab that missed a whole log can't play it again, or change its score" {
+  tab = open_tab("/")
+  tab.type("Slot 5", "7")
+  miss_a_save(tab, Progress { results: [false], twin: [0, 0, 0, 0, 7, 0, 0, 0, 0] })
+  toss_on_a_guess(tab)
+  expect tab.has_text(css(".clue"), "Log 2 ") and tab.texts(css(".score")) == ["0 of 1 solved"]
+}
+
+test "a tab that missed the next log's toss doesn't score it, or lose it" {
+  tab = open_tab("/")
+  tab.type("Slot 5", "7")
+  toss_on_a_guess(tab)
+  tab.click("Skip to the result")
+  miss_a_save(tab, Progress { results: [true], twin: [1, 0, 0, 0, 0, 0, 0, 0, 0], is_tossed: true })
+  tab.click("Next log")
+  tab.click("Skip to the result")
+  tab.click("Next log")
+  expect tab.texts(css(".score")) == ["1 of 2 solved"]
+}
+
+test "a tab that missed a change to the twin doesn't toss one that its player hasn't seen" {
+  tab = open_tab("/")
+  tab.type("Slot 4", "9")
+  miss_a_save(tab, Progress { twin: [0, 0, 0, 2, 0, 0, 0, 0, 0] })
+  toss_on_a_guess(tab)
+  expect tab.count(css(".field")) == 0 and tab.value("Slot 4") == "2"
 }
 
 // A save of the second Novice log, in the shape that the page writes.

@@ -69,3 +69,13 @@ pub fn deal(level: Level, number: Int) -> Puzzle {
   rng.shuffle(edit proposals)
   first_fair(clue, proposals) else panic("every level's clues allow a fair loading")
 }
+
+// A log with its place in its level, so that nothing can be played or scored against the wrong one.
+pub type Deal { pub readonly level: Level, pub readonly number: Int, pub readonly puzzle: Puzzle }
+  claim identical(@puzzle, deal(@level, @number))
+
+pub fn Deal.new(level: Level, number: Int) -> Deal {
+  claim result.level == level and result.number == number
+
+  Deal { level, number, puzzle: deal(level, number) }
+}

@@ -1,14 +1,63 @@
 // What's saved in the browser: the level that's showing, and how far the player is in each.
 import json { Json }
 import ./caber { Peg }
-import ./loading { Loading }
-import ./puzzle { Level, Puzzle }
+import ./loading { Loading, Pounds, Slot, slot_count }
+import ./puzzle { Deal, Level, Puzzle }
 import ./round { Round }
 
-pub data Season { level: Level = :novice, levels: Map<Level, Progress> = Map() }
+// All that a player can do. A toss names the twin that the player meant to toss.
+pub type Move =
+  | set_plug(Slot, Pounds)
+  | empty_twin
+  | record_time(Peg)
+  | ask_for_hint
+  | toss(twin: Loading)
+  | next_log
+  | choose_level(Level)
+
+pub type Season { pub readonly level: Level = :novice, levels: Map<Level, Progress> = Map() }
+  // This binds every way to change a season, including one that's added later.
+  claim every method { @may_follow(old self) }
+
 pub Season is Json
 
-pub fn Season.progress(self) -> Progress { @levels.get(@level) else Progress {} }
+pub fn Season.new() -> Season { Season {} }
+
+pub fn Season.progress(self, level: Level) -> Progress { @levels.get(level) else Progress {} }
+
+// In each level, a log that hasn't been tossed stays the current one, and isn't scored. One that
+// has been tossed stays just as it is, or else is scored once and truly, and the next starts
+// afresh.
+pub spec fn Season.may_follow(self, earlier: Season) -> Bool {
+  every level in Level.all {
+    (was, now) = (earlier.progress(level), @progress(level))
+    dealt = puzzle.deal(level, was.results.size + 1)
+    if was.is_tossed and dealt.clue.allows(was.twin) {
+      now == was or (now.results == was.results + [was.twin == dealt.hidden] and now.is_fresh())
+    } else {
+      now.results == was.results
+    }
+  }
+}
+
+// Makes a move on the log that the player was looking at. Their tab may have missed what another
+// did, so a move on a log that has since been left behind does nothing.
+pub fn Season.make(edit self, move: Move, seen: Deal) {
+  claim @level == if move is :choose_level(chosen) { chosen } else { old @level }
+  claim every other in Level.all {
+    other == seen.level or @progress(other) == old @progress(other)
+  }
+
+  spec was = old @progress(seen.level)
+  claim @progress(seen.level)
+    == if was.log_number() == seen.number { was.after(move, seen.puzzle) } else { was }
+
+  if move is :choose_level(chosen) { @level = chosen }
+  progress = @progress(seen.level)
+  if progress.log_number() == seen.number {
+    @levels[seen.level] = progress.after(move, seen.puzzle)
+  }
+}
 
 // `results` says whether each earlier log was won, and the rest is about the current one.
 pub data Progress {
@@ -22,6 +71,10 @@ pub data Progress {
 pub Progress is Json
 
 pub fn Progress.log_number(self) -> Int { @results.size + 1 }
+
+spec fn Progress.is_fresh(self) -> Bool {
+  @twin.all(pounds => pounds == 0) and @timed.is_empty() and not @is_hinted and not @is_tossed
+}
 
 // This makes the saved moves again, so a save that has been edited can't break a round's rules.
 pub fn Progress.resume(self, puzzle: Puzzle) -> Round {
@@ -38,7 +91,7 @@ pub fn Progress.resume(self, puzzle: Puzzle) -> Round {
   round
 }
 
-pub fn Progress.keeping(self, round: Round) -> Progress {
+fn Progress.keeping(self, round: Round) -> Progress {
   Progress {
     results: @results,
     twin: round.twin,
@@ -54,6 +107,40 @@ pub proof fn a_kept_round_resumes(progress: Progress, round: Round) {
 }
 
 // The only way on to the next log is to toss this one.
-pub fn Progress.after(self, round: Round) -> Progress {
-  if round.is_tossed { Progress { results: @results + [round.is_won()] } } else { self }
+fn Progress.after(self, move: Move, puzzle: Puzzle) -> Progress {
+  spec was_tossed = @is_tossed and puzzle.clue.allows(@twin)
+  claim if was_tossed and move is :next_log {
+    result.results == @results + [@twin == puzzle.hidden] and result.is_fresh()
+  }
+
+  claim if was_tossed and move is not :next_log { result == self }
+  claim if not was_tossed {
+    result.results == @results
+      and result.twin == match move {
+        :set_plug(slot, pounds) => @twin.with_item_at(slot, pounds)
+        :empty_twin => loading.bare()
+        else => @twin
+      }
+      and result.is_hinted == (@is_hinted or move is :ask_for_hint)
+      and result.is_tossed == (move == :toss(@twin) and puzzle.clue.allows(@twin))
+      and every peg in Peg.all {
+        result.timed.has(peg) == (@timed.has(peg) or move == :record_time(peg))
+      }
+  }
+
+  var round = @resume(puzzle)
+  if round.is_tossed {
+    return if move is :next_log { Progress { results: @results + [round.is_won()] } } else { self }
+  }
+
+  match move {
+    :set_plug(slot, pounds) => round.set_plug(slot, pounds)
+    :empty_twin => for slot in 0..slot_count { round.set_plug(slot, 0) }
+    :record_time(peg) => round.record_time(peg)
+    :ask_for_hint => round.ask_for_hint()
+    :toss(twin) => if twin == round.twin { round.toss() }
+    :next_log | :choose_level(_) => {}
+  }
+
+  @keeping(round)
 }

@@ -1,10 +1,10 @@
 import ./loading { Pounds, Slot }
 
-type Move = pour(Slot, Pounds) | time(Peg) | ask | toss
+type Step = pour(Slot, Pounds) | time(Peg) | ask | toss
 
 const dealt = puzzle.deal(:novice, 1)
 
-test "a round that's saved after any moves is resumed just as it was" (moves: List<Move>) {
+test "a round that's saved after any moves is resumed just as it was" (moves: List<Step>) {
   var round = Round(dealt)
   for move in moves {
     match move {
@@ -26,7 +26,7 @@ test "a save that claims an impossible toss is resumed before the toss" {
 
 test "a log that hasn't been tossed can't be left behind" {
   progress = Progress { results: [false], twin: dealt.hidden }
-  expect progress.after(progress.resume(dealt)) == progress
+  expect progress.after(:next_log, dealt) == progress
   tossed = Progress { ..progress, is_tossed: true }
-  expect tossed.after(tossed.resume(dealt)) == Progress { results: [false, true] }
+  expect tossed.after(:next_log, dealt) == Progress { results: [false, true] }
 }
