@@ -82,6 +82,28 @@ test "a question that was left open doesn't toss a twin that another tab has sin
   expect one.count(css(".field")) == 0 and one.value("Slot 4") == "2"
 }
 
+test "a question that was left open doesn't toss the same twin against another log" {
+  (one, other) = (open_tab("/"), open_tab("/"))
+  one.type("Slot 4", "9")
+  one.click("Toss the caber")
+  toss_on_a_guess(other)
+  other.click("Skip to the result")
+  other.click("Next log")
+  other.type("Slot 4", "9")
+  one.click("Toss anyway")
+  expect one.count(css(".field")) == 0 and one.has_text(css(".clue"), "Log 2 ")
+}
+
+test "a timing that ends while the question is open doesn't cancel the toss" {
+  tab = open_tab("/")
+  tab.type("Slot 4", "9")
+  tab.click("Hang from peg A")
+  tab.click("Toss the caber")
+  wait(6s)
+  tab.click("Toss anyway")
+  expect tab.count(css(".field")) == 1
+}
+
 // Another tab writes this, and a tab that's frozen or in the back/forward cache doesn't hear it.
 fn miss_a_save(tab: BrowserTab, progress: Progress) {
   text =

@@ -1,6 +1,8 @@
 // The advice on what to do next, and the button that commits to an answer.
 import widgets/dialog
 import ../game
+import ../loading { Loading }
+import ../puzzle { Level }
 import ../words
 
 fn confirm_guess() -> Bool {
@@ -12,15 +14,18 @@ fn confirm_guess() -> Bool {
   )
 }
 
+// What a toss would commit the player to.
+fn answer() -> (Level, Int, Loading) { (game.level, game.log_number, game.round.twin) }
+
 pub view VerdictPanel() {
   live advice = game.evidence.advice(game.round.twin)
 
   fn toss() {
-    asked_about = copy game.round
+    asked_about = answer()
     if @advice is not :toss_it and not await confirm_guess() { return }
 
-    // Another tab may have changed the round while the question was open.
-    if game.round != asked_about { return }
+    // Another tab may have changed the log or the twin while the question was open.
+    if answer() != asked_about { return }
     game.toss()
     Window.focus("result")
   }
