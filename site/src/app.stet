@@ -38,7 +38,7 @@ view Page() {
 }
 
 view Stage() {
-  if game.round.is_tossed { <finale.Finale/> } else { <Workshop/> }
+  if game.tossed_round is some(round) { <finale.Finale round={round}/> } else { <Workshop/> }
 }
 
 view Workshop() {
@@ -46,7 +46,7 @@ view Workshop() {
     <div class="brief">
       <p class="clue" id="clue" tabindex="-1">
         <strong>"Log {game.log_number} has been doctored."</strong>
-        " {words.clue_text(game.round.puzzle.clue)}"
+        " {words.clue_text(game.sight.clue)}"
       </p>
       if not game.results.is_empty() { <p class="score">{words.score(game.results)}</p> }
     </div>

@@ -13,10 +13,14 @@ pub type Evidence { puzzle: Puzzle, timed: List<Peg>, pub readonly suspects: Lis
   claim @suspects.all_distinct(guess => guess)
 
 pub fn Evidence.new(puzzle: Puzzle, timed: List<Peg>) -> Evidence {
-  claim identical(result.puzzle, puzzle) and result.timed == timed
+  claim result.is_about(puzzle, timed)
 
   suspects = puzzle.clue.loadings().filter(guess => keeps_time(puzzle, timed, guess))
   Evidence { puzzle, timed, suspects }
+}
+
+pub spec fn Evidence.is_about(self, puzzle: Puzzle, timed: [Peg]) -> Bool {
+  identical(@puzzle, puzzle) and @timed == timed
 }
 
 // Whether a loading swings in the log's own time from each of these pegs.
@@ -80,4 +84,19 @@ pub proof fn six_pegs_settle_it(evidence: Evidence, twin: Loading) {
   claim evidence.located() == evidence.puzzle.hidden
   claim evidence.advice(evidence.puzzle.hidden) is :toss_it
   claim evidence.advice(twin) is :toss_it | :steer(_, _) | :mind_the_clue
+}
+
+// The evidence says the same of any two logs that have the same clue and times.
+pub proof fn follows_from_the_times(one: Evidence, other: Evidence, twin: Loading) {
+  require one.puzzle.clue == other.puzzle.clue, one.timed == other.timed
+  require every peg in one.timed {
+    caber.time(one.puzzle.hidden, peg) == caber.time(other.puzzle.hidden, peg)
+  }
+
+  claim one.suspects.size == other.suspects.size
+  claim one.located() == other.located()
+  claim identical(one.advice(twin), other.advice(twin))
+
+  pigeonhole(one.suspects, guess => guess, other.suspects)
+  pigeonhole(other.suspects, guess => guess, one.suspects)
 }

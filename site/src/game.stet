@@ -1,12 +1,12 @@
 // The state that the whole page shares. It all follows from the saved season, so a reload or a
 // second tab shows the same round, and doesn't give a second toss.
 import storage
-import ./caber { Peg }
+import ./caber { Body, Peg }
 import ./evidence { Evidence }
 import ./loading { Pounds, Slot }
 import ./puzzle { Deal, Level }
-import ./round { Round }
 import ./season { Move, Season }
+import ./sight { Sight }
 
 live saved = storage.slot("loaded-caber", Season())
 live progress = @saved.value.progress(@level)
@@ -19,11 +19,17 @@ pub live results = @progress.results
 live dealt = Deal(@level, @log_number)
 live timed = @round.timed
 pub live allowed = @dealt.puzzle.clue.loadings()
-pub live evidence = Evidence(@dealt.puzzle, @timed)
+live evidence = Evidence(@dealt.puzzle, @timed)
 
-pub live round = @progress.resume(@dealt.puzzle)
-pub live original_body = caber.body_of(@dealt.puzzle.hidden)
+// The round holds the hidden plugs, so the views get it only once it has been tossed.
+live round = @progress.resume(@dealt.puzzle)
+pub live tossed_round = if @round.is_tossed { some(@round) } else { none }
+pub live sight = Sight(@round, @evidence)
 pub live twin_body = caber.body_of(@round.twin)
+
+// The rig needs this to swing the log, and package.stet keeps it from every other view.
+pub fn original_body() -> Body { @hidden_body }
+live hidden_body = caber.body_of(@dealt.puzzle.hidden)
 
 // The slot that the pointer or the focus is on.
 pub var pointed_slot: Slot? = none

@@ -6,10 +6,10 @@ import ../words
 import ./log
 
 pub view BenchPanel() {
-  live twin = game.round.twin
+  live twin = game.sight.twin
   live plugs = loading.plug_count(@twin)
   live lead = loading.lead_weight(@twin)
-  live clue = game.round.puzzle.clue
+  live clue = game.sight.clue
 
   <section class="panel bench" aria-labelledby="bench-title">
     <header>

@@ -20,7 +20,7 @@ pub view Field(original: Flight, twin: Flight, frame: Size, is_cheering: Bool) {
     <scenery.Glen/>
     <people.Crowd is_cheering={is_cheering}/>
     <g class="lane twin" transform={far_lane}>
-      <Lane flight={twin} frame={frame}><log.OpenLog plugs={game.round.twin} is_twin={true}/></Lane>
+      <Lane flight={twin} frame={frame}><log.OpenLog plugs={game.sight.twin} is_twin={true}/></Lane>
     </g>
     <g class="lane original">
       <Lane flight={original} frame={frame}><log.SealedLog/></Lane>

@@ -1,7 +1,9 @@
 // The screen that plays the toss, and then says how it went.
 import icons { Icon }
+import ../caber
 import ../game
 import ../puzzle { Level }
+import ../round { Round }
 import ../toss
 import ./field
 import ./frames
@@ -13,9 +15,10 @@ fn go_on(level: Level) {
   Window.focus("clue")
 }
 
-pub view Finale() {
-  live heave = toss.perfect_heave(game.original_body)
-  live original = toss.flight(game.original_body, @heave)
+pub view Finale(round: Round) {
+  live original_body = caber.body_of(round.puzzle.hidden)
+  live heave = toss.perfect_heave(@original_body)
+  live original = toss.flight(@original_body, @heave)
   live twin = toss.flight(game.twin_body, @heave)
   live last_frame = max(@original.poses.size, @twin.poses.size) - 1
 
@@ -34,13 +37,13 @@ pub view Finale() {
       original={@original}
       twin={@twin}
       frame={@frame}
-      is_cheering={@is_over and game.round.is_won()}
+      is_cheering={@is_over and round.is_won()}
     />
     <section class="panel result" id="result" tabindex="-1" aria-label="Result" aria-live="polite">
       if @is_over {
-        <outcome.Outcome original={@original} twin={@twin}>
+        <outcome.Outcome round={round} original={@original} twin={@twin}>
           <button class="primary" on.click={go_on(game.level)}>"Next log"</button>
-          if game.round.is_won() and game.level.next() is some(harder) {
+          if round.is_won() and game.level.next() is some(harder) {
             <button on.click={go_on(harder)}>"Move up to {harder.title}"</button>
           }
           <button class="ghost" on.click={@seconds = 0.0}>

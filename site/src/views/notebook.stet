@@ -10,10 +10,10 @@ data Entry { peg: Peg, original: Int, twin: Int }
 Entry is fields.Fields
 
 pub view NotebookPanel() {
-  live entries = game.round.timed.map(peg => Entry {
-    peg,
-    original: game.original_body.time(peg),
-    twin: game.twin_body.time(peg),
+  live entries = game.sight.timings.map(timing => Entry {
+    peg: timing.peg,
+    original: timing.time,
+    twin: game.twin_body.time(timing.peg),
   })
 
   live columns = [
@@ -28,9 +28,9 @@ pub view NotebookPanel() {
     <header>
       <h2 id="notebook-title">"Notebook"</h2>
       <div aria-live="polite">
-        if game.round.hint() is some(slot) {
+        if game.sight.hint is some(slot) {
           <span class="badge warning hint">"Hint: slot {slot + 1} has a plug"</span>
-        } else if game.round.timed.size >= 2 {
+        } else if game.sight.timings.size >= 2 {
           <button class="ghost small" on.click={game.ask_for_hint()}>
             <Icon name={icons.lightbulb}/>"Hint"
           </button>
@@ -55,7 +55,7 @@ pub view NotebookPanel() {
       }
     </data_table.Table>
     <p class="suspects">
-      {words.suspects(game.evidence.suspects.size, game.allowed.size, game.round.timed.size)}
+      {words.suspects(game.sight.suspects, game.allowed.size, game.sight.timings.size)}
     </p>
   </section>
 }

@@ -1,20 +1,20 @@
 // How the toss went, with both logs opened up to show their lead.
 import ../caber
-import ../game
 import ../loading { Loading }
+import ../round { Round }
 import ../toss { Flight }
 import ../words
 import ./log
 
 // The children are the buttons for what to do next.
-pub view Outcome(original: Flight, twin: Flight, children: view()) {
+pub view Outcome(round: Round, original: Flight, twin: Flight, children: view()) {
   <div class="summary">
-    if game.round.is_won() {
+    if round.is_won() {
       <h2 class="won">"They turned as one!"</h2>
-      <p>{words.victory(game.round.timed.size, game.round.is_hinted)}</p>
+      <p>{words.victory(round.timed.size, round.is_hinted)}</p>
     } else {
-      peg = game.round.most_telling_peg()
-      lag = game.twin_body.time(peg) - game.original_body.time(peg)
+      peg = round.most_telling_peg()
+      lag = caber.time(round.twin, peg) - caber.time(round.puzzle.hidden, peg)
       <h2>"They parted ways."</h2>
       <p>
         "{words.parting(twin.ending, toss.widest_gap(original, twin))} From peg {peg.letter}, your twin swings {words.lag(lag)}."
@@ -23,8 +23,8 @@ pub view Outcome(original: Flight, twin: Flight, children: view()) {
     <div class="row">children()</div>
   </div>
   <div class="cutaways">
-    <Cutaway name="The log" plugs={game.round.puzzle.hidden} is_twin={false}/>
-    <Cutaway name="Your twin" plugs={game.round.twin} is_twin={true}/>
+    <Cutaway name="The log" plugs={round.puzzle.hidden} is_twin={false}/>
+    <Cutaway name="Your twin" plugs={round.twin} is_twin={true}/>
   </div>
 }
 

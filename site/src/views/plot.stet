@@ -11,9 +11,9 @@ live allowed_frame =
 
 pub view ChartPanel() {
   var wants_close_up = false
-  live twin = chart.point_of(game.round.twin)
+  live twin = chart.point_of(game.sight.twin)
   live whole = @allowed_frame.including(@twin)
-  live crossing = game.evidence.located().map(chart.point_of)
+  live crossing = game.sight.located.map(chart.point_of)
   live is_close = @wants_close_up and @crossing is not none
   live frame = if @wants_close_up and @crossing is some(crossing) {
     @whole.resized(0.25, crossing)
@@ -51,7 +51,9 @@ pub view ChartPanel() {
         <Grid frame={@frame}/>
         // This inner picture clips what runs off the plot.
         <svg>
-          for peg in game.round.timed { <Curve peg={peg} frame={@frame}/> }
+          for timing in game.sight.timings {
+            <Curve peg={timing.peg} time={timing.time} frame={@frame}/>
+          }
           if @crossing is some(crossing) {
             <Marker point={crossing} frame={@frame}>
               <circle class="crossing" r="10"/><text class="crossing-name" y="24">"log"</text>
@@ -113,8 +115,8 @@ table label_share(peg: Peg) -> F64 {
   :f => 0.88
 }
 
-view Curve(peg: Peg, frame: Frame) {
-  live points = chart.curve(peg, game.original_body.time(peg), frame)
+view Curve(peg: Peg, time: Int, frame: Frame) {
+  live points = chart.curve(peg, time, frame)
   live shown = @points.filter(point => frame.shows(point))
   live label_at = @shown.get((label_share(peg) * F64(@shown.size - 1)).to_int_clamped(low: 0))
 
@@ -128,14 +130,14 @@ view Curve(peg: Peg, frame: Frame) {
 
 // A trail has a bead for each pound, and the slot's number on the last bead that's in view.
 view Trail(slot: Slot, frame: Frame) {
-  live points = chart.trail(game.round.twin, slot)
-  live has_enough_plugs = loading.plug_count(game.round.twin) >= game.round.puzzle.clue.plugs
+  live points = chart.trail(game.sight.twin, slot)
+  live has_enough_plugs = loading.plug_count(game.sight.twin) >= game.sight.clue.plugs
   live beads = @points.filter(point => frame.shows(point))
 
   <g
     class="trail"
     class.pointed={game.pointed_slot == slot}
-    class.plugged={game.round.twin[slot] > 0}
+    class.plugged={game.sight.twin[slot] > 0}
     class.spare={@has_enough_plugs}
   >
     <Line points={@points} frame={frame}/>

@@ -15,7 +15,7 @@ pub view SwingPanel() {
   var is_still = false
 
   fn move_to(peg: Peg?) {
-    @rig.move_to(peg, game.original_body, game.twin_body)
+    @rig.move_to(peg, game.original_body(), game.twin_body)
     @is_still = frames.wants_stillness()
     if @is_still { advance(longest_timing) }
   }
@@ -23,7 +23,7 @@ pub view SwingPanel() {
   fn advance(seconds: F64) {
     @rig.advance(seconds)
     peg = @rig.peg else return
-    if @rig.has_timed(game.original_body) and not game.round.timed.has(peg) {
+    if @rig.has_timed(game.original_body()) and not game.sight.has_timed(peg) {
       game.record_time(peg)
     }
   }
@@ -37,7 +37,7 @@ pub view SwingPanel() {
   task follow_twin {
     restart on game.twin_body
 
-    if not @is_still { @rig.rewind(game.original_body) }
+    if not @is_still { @rig.rewind(game.original_body()) }
   }
 
   <section class="panel swing" aria-labelledby="swing-title">
@@ -55,7 +55,7 @@ pub view SwingPanel() {
 view PegPicker(hung: Peg?, on.pick: Peg) {
   <div
     class="pegs"
-    class.inviting={hung is none and game.round.timed.is_empty()}
+    class.inviting={hung is none and game.sight.timings.is_empty()}
     role="group"
     aria-label="Pegs"
   >
@@ -63,7 +63,7 @@ view PegPicker(hung: Peg?, on.pick: Peg) {
     for peg in Peg.all {
       <button
         class="plain peg-{peg.name}"
-        class.timed={game.round.timed.has(peg)}
+        class.timed={game.sight.has_timed(peg)}
         style.left="{F64(peg.position + 4) / 2.0}%"
         aria-label="Hang from peg {peg.letter}"
         aria-pressed={hung == peg}
@@ -91,16 +91,16 @@ view Scene(rig: Rig) {
   >
     <scenery.Glen/>
     <Frame/>
-    <g class="original" transform={log.placement(rig.pose(:original, game.original_body))}>
+    <g class="original" transform={log.placement(rig.pose(:original, game.original_body()))}>
       <log.SealedLog/>
     </g>
     <g class="twin" transform={log.placement(rig.pose(:twin, game.twin_body))}>
-      <log.OpenLog plugs={game.round.twin} is_twin={true}/>
+      <log.OpenLog plugs={game.sight.twin} is_twin={true}/>
     </g>
     for side in Side.all {
       <circle class="pin" cx={side.hook_x} cy={-beam_height} r="2.6"/>
     }
-    <Stopwatch rig={rig} side={:original} body={game.original_body} label="The log"/>
+    <Stopwatch rig={rig} side={:original} body={game.original_body()} label="The log"/>
     <Stopwatch rig={rig} side={:twin} body={game.twin_body} label="Your twin"/>
     <text class="caption" y="13">
       "{timed_swings} swings are timed, and shown at {speed_up}× speed"

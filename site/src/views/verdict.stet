@@ -15,10 +15,10 @@ fn confirm_guess() -> Bool {
 }
 
 // What a toss would commit the player to.
-fn answer() -> (Level, Int, Loading) { (game.level, game.log_number, game.round.twin) }
+fn answer() -> (Level, Int, Loading) { (game.level, game.log_number, game.sight.twin) }
 
 pub view VerdictPanel() {
-  live advice = game.evidence.advice(game.round.twin)
+  live advice = game.sight.advice
 
   fn toss() {
     asked_about = answer()
@@ -38,17 +38,13 @@ pub view VerdictPanel() {
     <button
       class="primary"
       aria-describedby="toss-hint"
-      disabled={not game.round.can_toss()}
+      disabled={not game.sight.can_toss}
       on.click={await toss()}
     >
       "Toss the caber"
     </button>
     <small id="toss-hint">
-      if game.round.can_toss() {
-        "You get one toss."
-      } else {
-        "{words.needs(game.round.puzzle.clue)}"
-      }
+      if game.sight.can_toss { "You get one toss." } else { "{words.needs(game.sight.clue)}" }
     </small>
   </section>
 }

@@ -1,0 +1,66 @@
+// All that the workshop is told of a round. Whatever is added here has to follow from the clue, the
+// times that were taken, the hint and the player's own twin, or the proof below fails.
+import ./caber { Peg }
+import ./clue { Clue }
+import ./evidence { Advice, Evidence }
+import ./loading { Loading, Slot }
+import ./round { Round }
+
+// The log's time from a peg, in milliseconds.
+pub data Timing { key peg: Peg, time: Int }
+
+// `suspects` counts the loadings that still fit, and `located` is the one to ring on the chart.
+pub data Sight {
+  clue: Clue,
+  twin: Loading,
+  timings: List<Timing>,
+  hint: Slot?,
+  suspects: Int,
+  located: Loading?,
+  advice: Advice,
+  can_toss: Bool,
+}
+
+// The caller keeps the round's evidence, since that takes a search.
+pub fn Sight.new(round: Round, evidence: Evidence) -> Sight {
+  claim result.clue == round.puzzle.clue and result.twin == round.twin
+  claim result.timings.map(timing => timing.peg) == round.timed
+  claim every timing in result.timings {
+    timing.time == caber.time(round.puzzle.hidden, timing.peg)
+  }
+
+  claim result.hint == round.hint()
+  claim result.suspects == evidence.suspects.size and result.located == evidence.located()
+  claim identical(result.advice, evidence.advice(round.twin))
+  claim result.can_toss == (not round.is_tossed and round.puzzle.clue.allows(round.twin))
+
+  Sight {
+    clue: round.puzzle.clue,
+    twin: round.twin,
+    timings: round.timed.map(peg => Timing { peg, time: caber.time(round.puzzle.hidden, peg) }),
+    hint: round.hint(),
+    suspects: evidence.suspects.size,
+    located: evidence.located(),
+    advice: evidence.advice(round.twin),
+    can_toss: round.can_toss(),
+  }
+}
+
+pub fn Sight.has_timed(self, peg: Peg) -> Bool { @timings.any(timing => timing.peg == peg) }
+
+// Two logs that have the same clue, times and hint look just alike, whatever is hidden in them.
+pub proof fn the_plugs_stay_hidden(one: Round, other: Round, of_one: Evidence, of_other: Evidence) {
+  require of_one.is_about(one.puzzle, one.timed), of_other.is_about(other.puzzle, other.timed)
+  require not one.is_tossed, not other.is_tossed
+  require one.puzzle.clue == other.puzzle.clue, one.twin == other.twin, one.hint() == other.hint()
+  require one.timed == other.timed
+  require every peg in one.timed {
+    caber.time(one.puzzle.hidden, peg) == caber.time(other.puzzle.hidden, peg)
+  }
+
+  claim if Sight(one, of_one) returns seen {
+    if Sight(other, of_other) returns also_seen { identical(seen, also_seen) }
+  }
+
+  evidence.follows_from_the_times(of_one, of_other, one.twin)
+}
