@@ -1,6 +1,5 @@
-import json
 import test_tabs { BrowserTab, css, open_tab, wait }
-import ./helpers { time_from, toss_on_a_guess }
+import ./helpers { save_text, time_from, toss_on_a_guess }
 import ./season { Progress }
 
 with test_tabs
@@ -106,9 +105,7 @@ test "a timing that ends while the question is open doesn't cancel the toss" {
 
 // Another tab writes this, and a tab that's frozen or in the back/forward cache doesn't hear it.
 fn miss_a_save(tab: BrowserTab, progress: Progress) {
-  text =
-    `{"level":"novice","levels":[["novice",PROGRESS]]}`.replace("PROGRESS", json.encode(progress))
-  tab.store(:local, "loaded-caber", text, is_heard: false)
+  tab.store(:local, "loaded-caber", save_text(:novice, progress), is_heard: false)
 }
 
 test "a tab that missed a toss can't take it back" {

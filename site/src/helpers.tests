@@ -3,7 +3,10 @@
 // The times that those tests expect were worked out separately, from the pendulum formula. The
 // first Novice log has 7 lb in slot 5, and the first Amateur log has 5 lb in slot 6 and 4 lb in
 // slot 7.
+import json
 import test_tabs { BrowserTab, css, wait }
+import ./puzzle { Level }
+import ./season { Progress }
 
 pub fn time_from(tab: BrowserTab, letter: Str) {
   tab.click("Hang from peg {letter}")
@@ -22,4 +25,11 @@ pub fn number(text: Str) -> F64 {
 pub fn toss_on_a_guess(tab: BrowserTab) {
   tab.click("Toss the caber")
   tab.click("Toss anyway")
+}
+
+// What the page saves when one level has been played, and is showing.
+pub fn save_text(level: Level, progress: Progress) -> Text {
+  `{"level":"LEVEL","levels":[["LEVEL",PROGRESS]]}`
+    .replace("LEVEL", level.name)
+    .replace("PROGRESS", json.encode(progress))
 }
