@@ -21,6 +21,7 @@ fn open_log(level: Level, number: Int) -> BrowserTab {
     results: List.filled(number - 1, false),
   }))
 
+  tab.set_frame_rate(4)
   tab.visit("/")
   tab
 }
