@@ -1,3 +1,6 @@
+import codec
+import sha256
+
 test "a loading that swings just like another is never dealt" {
   // Slots 1, 5 and 6 have the same sum, and sum of squares, as slots 2, 3 and 7.
   one: Loading = [5, 0, 0, 0, 5, 5, 0, 0, 0]
@@ -65,4 +68,28 @@ test "each level's first log stays the same" {
   expect deal(:amateur, 1).hidden == [0, 0, 0, 0, 0, 5, 4, 0, 0]
   expect deal(:open, 1).hidden == [0, 6, 0, 7, 0, 0, 0, 0, 0]
   expect deal(:champion, 1).hidden == [7, 0, 0, 0, 1, 0, 0, 0, 6]
+}
+
+fn digest_of_logs(level: Level, numbers: [Int]) -> Text {
+  logs = numbers.map(number => {
+    dealt = deal(level, number)
+    "{dealt.clue.lead else 0}:{dealt.hidden.map(pounds => "{pounds}").join("")}"
+  })
+
+  codec.hex(sha256.sha256(logs.join(" "))).first_bytes(16)
+}
+
+table pinned_digest(level: Level) -> Str {
+  :novice   => "198122cacb8d99c3"
+  :amateur  => "ba294edfc68da9cd"
+  :open     => "2204554f26e0a1ad"
+  :champion => "2ab291dc073b8bef"
+}
+
+// If this fails, players' logs would be swapped. slow/fair_logs.stet looks beyond these.
+test "each level's first hundred logs stay the same, and so do some far ones" {
+  set_time_limit(240s)
+  level = each(Level.all)
+  numbers = List.filled_by(100, i => i + 1) + [126, 256, 257, 1000, 65_537, 1_000_000]
+  expect digest_of_logs(level, numbers) == pinned_digest(level)
 }
