@@ -34,24 +34,62 @@ pub type Puzzle { pub readonly clue: Clue, pub readonly hidden: Loading }
       }
     }
   }
+  // And if it were tossed, it would be seen to part ways.
+  claim every other: Loading {
+    if @clue.allows(other) and other != @hidden {
+      toss.part_ways(caber.body_of(@hidden), caber.body_of(other))
+    }
+  }
+
+spec fn differ_clearly(one: Loading, other: Loading) -> Bool {
+  opaque
+
+  any peg in Peg.all { (caber.time(one, peg) - caber.time(other, peg)).abs() >= 10 }
+}
+
+spec fn is_fair(clue: Clue, hidden: Loading) -> Bool {
+  clue.allows(hidden) and every other: Loading {
+    if clue.allows(other) and other != hidden {
+      differ_clearly(hidden, other) and toss.part_ways(caber.body_of(hidden), caber.body_of(other))
+    }
+  }
+}
 
 fn are_told_apart(one: Loading, other: Loading) -> Bool {
+  claim result == differ_clearly(one, other)
+
   Peg.all.any(peg => (caber.time(one, peg) - caber.time(other, peg)).abs() >= clear_difference)
 }
 
 // Makes a puzzle of the first of the proposals that's fair.
 pub fn first_fair(clue: Clue, proposals: [Loading]) -> Puzzle? {
   claim if result is some(puzzle) { puzzle.clue == clue and proposals.has(puzzle.hidden) }
-
-  allowed = clue.loadings()
-  for hidden in proposals {
-    if not clue.allows(hidden) { continue }
-    if not allowed.all(other => other == hidden or are_told_apart(hidden, other)) { continue }
-    rivals = allowed.filter(other => other != hidden).map(caber.body_of)
-    if toss.parts_from_all(caber.body_of(hidden), rivals) { return Puzzle { clue, hidden } }
+  claim (result is none) == every proposal in proposals { not is_fair(clue, proposal) }
+  claim if result is some(puzzle) {
+    every i, proposal in proposals {
+      if is_fair(clue, proposal) { proposals[..=i].has(puzzle.hidden) }
+    }
   }
 
-  none
+  allowed = clue.loadings()
+  hidden = try proposals.first_where(proposal => passes_checks(clue, allowed, proposal))
+  Puzzle { clue, hidden }
+}
+
+fn passes_checks(clue: Clue, allowed: [Loading], hidden: Loading) -> Bool {
+  proved require every other: Loading { allowed.has(other) == clue.allows(other) }
+  claim result == is_fair(clue, hidden)
+
+  if not clue.allows(hidden) { return false }
+  if not allowed.all(other => other == hidden or are_told_apart(hidden, other)) { return false }
+  toss_shows_up(hidden, allowed.filter(other => other != hidden))
+}
+
+fn toss_shows_up(hidden: Loading, others: [Loading]) -> Bool {
+  claim result
+    == every other in others { toss.part_ways(caber.body_of(hidden), caber.body_of(other)) }
+
+  toss.parts_from_all(caber.body_of(hidden), others.map(caber.body_of))
 }
 
 // A level and a number always give the same log, so friends can compare notes.

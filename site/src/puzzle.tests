@@ -38,7 +38,7 @@ test "each level deals varied logs of its own kind" {
   expect puzzles.all(puzzle => (puzzle.clue.lead is none) == (level is :novice | :open))
 }
 
-// This follows every rival to the end of its flight, where the dealer takes a shortcut.
+// This follows every rival through every frame, as the page would draw it.
 fn narrowest_parting(clue: Clue, hidden: Loading) -> F64 {
   heave = toss.perfect_heave(caber.body_of(hidden))
   own = toss.flight(caber.body_of(hidden), heave)
@@ -59,6 +59,25 @@ test "a log isn't dealt if a wrong answer would tumble within inches of it" {
   expect clue.loadings().all(other => other == hidden or are_told_apart(hidden, other))
   expect narrowest_parting(clue, hidden) < 6.0
   expect first_fair(clue, [hidden]) is none
+}
+
+// The least change to the toss would move one of these across the line, and so swap some log.
+test "the closest calls are dealt if they part by two feet, and not if they fall just short" {
+  calls: List<(Clue, Loading, F64)> = [
+    (Clue { plugs: 2 }, [0, 0, 0, 0, 0, 0, 0, 1, 2], 23.963),
+    (Clue { plugs: 2 }, [0, 3, 0, 0, 0, 0, 0, 0, 8], 24.087),
+    (Clue { plugs: 3, lead: 12 }, [2, 0, 0, 0, 2, 0, 0, 0, 8], 23.998),
+    (Clue { plugs: 3, lead: 20 }, [0, 0, 0, 0, 0, 7, 8, 5, 0], 24.032),
+  ]
+
+  (clue, hidden, inches) = each(calls)
+  expect narrowest_parting(clue, hidden).is_near(inches, 0.001)
+  expect (first_fair(clue, [hidden]) is not none) == (inches >= 24.0)
+}
+
+test "Open log 92 and Champion log 126 part from every wrong answer, with little to spare" {
+  dealt = each(deal(:open, 92), deal(:champion, 126))
+  expect 24.0 <= narrowest_parting(dealt.clue, dealt.hidden) < 24.4
 }
 
 // A save holds only a log's number, so a change to the dealing would swap logs in the middle of

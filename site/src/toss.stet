@@ -36,20 +36,50 @@ pub fn perfect_heave(body: Body) -> F64 {
   })
 }
 
-pub fn flight(body: Body, heave: F64) -> Flight {
+// A flight from which any one frame can be worked out, without the others. `angles` has one for
+// each frame from `landing_frame` on.
+type Course { launch: Launch, landing_frame: Size, end: F64, pivot_x: F64, angles: List<F64> }
+  claim not @angles.is_empty()
+
+fn Course.new(body: Body, heave: F64) -> Course {
   landed = landing(body, heave)
-  var poses = List<Pose>(), seconds = -carry_seconds
-  while seconds < landed.seconds {
-    poses.push(if seconds < 0.0 { carried(seconds) } else { flying(body, heave, seconds) })
-    seconds = F64(poses.size) / frames_a_second - carry_seconds
+  var landing_frame = 0
+  while seconds_at(landing_frame) < landed.seconds { landing_frame += 1 }
+  (pivot_x, _) = flying(body, heave, landed.seconds).point(landed.end)
+  angles = toppling(body, landed, seconds_at(landing_frame) - landed.seconds)
+  Course { launch: Launch(body, heave), landing_frame, end: landed.end, pivot_x, angles }
+}
+
+fn Course.frames(self) -> Int { @landing_frame + @angles.size }
+
+fn Course.pose(self, frame: Int) -> Pose {
+  if frame >= @landing_frame {
+    angle = @angles[min(frame - @landing_frame, @angles.size - 1)]
+    return Pose.holding(@end, @pivot_x, 0.0, angle)
   }
 
-  (pivot_x, _) = flying(body, heave, landed.seconds).point(landed.end)
-  angles = toppling(body, landed, seconds - landed.seconds)
-  for angle in angles { poses.push(Pose.holding(landed.end, pivot_x, 0.0, angle)) }
-  if landed.end != length { return Flight { poses, ending: :overspun } }
-  Flight { poses, ending: if angles[angles.size - 1] > pi { :turned } else { :fell_back } }
+  seconds = seconds_at(frame)
+  if seconds < 0.0 { carried(seconds) } else { @launch.pose(seconds) }
 }
+
+pub fn flight(body: Body, heave: F64) -> Flight {
+  // What's drawn is the course that the dealer checked.
+  claim result.poses.size == Course(body, heave).frames()
+  claim every frame: Size {
+    identical(result.pose_at(frame), Course(body, heave).pose(frame))
+  }
+
+  course = Course(body, heave)
+  poses = List.filled_by(course.frames(), frame => course.pose(frame))
+  if course.end != length { return Flight { poses, ending: :overspun } }
+  Flight {
+    poses,
+    ending: if course.angles[course.angles.size - 1] > pi { :turned } else { :fell_back },
+  }
+}
+
+// A frame's time, counted from the heave.
+fn seconds_at(frame: Int) -> F64 { F64(frame) / frames_a_second - carry_seconds }
 
 // Here `seconds` is negative, since it counts from the heave.
 fn carried(seconds: F64) -> Pose {
@@ -57,12 +87,20 @@ fn carried(seconds: F64) -> Pose {
   Pose { x: run_speed * seconds, y: hand_height, angle: lean }
 }
 
-fn flying(body: Body, heave: F64, seconds: F64) -> Pose {
+// How a log leaves the hands. x and y are its balance point's.
+data Launch { balance: F64, x: F64, y: F64, lift: F64, spin: F64 }
+
+fn Launch.new(body: Body, heave: F64) -> Launch {
   (x, y) = carried(0.0).point(body.balance())
-  rise = (lift(body, heave) - gravity * seconds / 2.0) * seconds
-  angle = release_lean + spin(body, heave) * seconds
-  Pose.holding(body.balance(), x + run_speed * seconds, y + rise, angle)
+  Launch { balance: body.balance(), x, y, lift: lift(body, heave), spin: spin(body, heave) }
 }
+
+fn Launch.pose(self, seconds: F64) -> Pose {
+  rise = (@lift - gravity * seconds / 2.0) * seconds
+  Pose.holding(@balance, @x + run_speed * seconds, @y + rise, release_lean + @spin * seconds)
+}
+
+fn flying(body: Body, heave: F64, seconds: F64) -> Pose { Launch(body, heave).pose(seconds) }
 
 fn lift(body: Body, heave: F64) -> F64 { heave / F64(body.weight) }
 
@@ -82,10 +120,10 @@ fn landing(body: Body, heave: F64) -> Landing {
 }
 
 fn seconds_aloft(body: Body, heave: F64) -> F64 {
-  step = 1.0 / frames_a_second
+  (launch, step) = (Launch(body, heave), 1.0 / frames_a_second)
   var seconds = step
-  while is_aloft(flying(body, heave, seconds)) { seconds += step }
-  crossover(seconds - step, seconds, moment => not is_aloft(flying(body, heave, moment)))
+  while is_aloft(launch.pose(seconds)) { seconds += step }
+  crossover(seconds - step, seconds, moment => not is_aloft(launch.pose(moment)))
 }
 
 fn is_aloft(pose: Pose) -> Bool { pose.y > 0.0 and pose.point(length).1 > 0.0 }
@@ -108,6 +146,8 @@ fn creep_squared(body: Body, landed: Landing) -> F64 {
 
 // The log's angle in each frame until it lies flat. The first frame is `delay` after it lands.
 fn toppling(body: Body, landed: Landing, delay: F64) -> List<F64> {
+  claim not result.is_empty()
+
   upright = (landed.angle / pi).round() * pi
   pull = toppling_pull(body, landed)
   var angles = List<F64>(), angle = landed.angle, speed = landed.spin, step = delay
@@ -135,12 +175,14 @@ fn crossover(low: F64, high: F64, is_past: fn(F64) -> Bool) -> F64 {
 // After its last frame, a log lies where it fell.
 pub fn Flight.pose_at(self, frame: Size) -> Pose { @poses[min(frame, @poses.size - 1)] }
 
-// The furthest apart that two logs' tips ever are, in inches.
+// How far apart two logs' tips are, in inches.
+fn gap(one: Pose, other: Pose) -> F64 { (one.x - other.x).hypot(one.y - other.y) }
+
+// The furthest apart that two logs' tips ever are.
 pub fn widest_gap(one: Flight, other: Flight) -> F64 {
   var widest = 0.0
   for frame in 0..max(one.poses.size, other.poses.size) {
-    (a, b) = (one.pose_at(frame), other.pose_at(frame))
-    widest = max(widest, (a.x - b.x).hypot(a.y - b.y))
+    widest = max(widest, gap(one.pose_at(frame), other.pose_at(frame)))
   }
 
   widest
@@ -149,13 +191,45 @@ pub fn widest_gap(one: Flight, other: Flight) -> F64 {
 // Two logs have parted ways for all to see once their tips are this many inches apart.
 const plain_gap = 24.0
 
-// Whether each of the rivals would part ways with this log, under the heave that's meant for it.
-pub fn parts_from_all(body: Body, rivals: [Body]) -> Bool {
+// In some frame of the toss that's meant for a log, a rival's tip is two feet or more from its own.
+pub spec fn part_ways(body: Body, rival: Body) -> Bool {
+  opaque
+
   heave = perfect_heave(body)
-  own = flight(body, heave)
-  rivals.all(rival => {
-    // A rival that doesn't teeter is soon far away, so there's no need to follow it.
-    teeters = 0.0 <= creep_squared(rival, landing(rival, heave)) <= (5.0 * wanted_creep).powi(2)
-    not teeters or widest_gap(own, flight(rival, heave)) >= plain_gap
-  })
+  are_ever_apart(Course(body, heave), Course(rival, heave))
+}
+
+spec fn are_ever_apart(one: Course, other: Course) -> Bool {
+  any frame in 0..max(one.frames(), other.frames()) {
+    gap(one.pose(frame), other.pose(frame)) >= 24.0
+  }
+}
+
+pub fn parts_from_all(body: Body, rivals: [Body]) -> Bool {
+  claim result == every rival in rivals { part_ways(body, rival) }
+
+  heave = perfect_heave(body)
+  own = Course(body, heave)
+  for i, rival in rivals {
+    invariant every earlier in rivals[..i] { part_ways(body, earlier) }
+
+    has_parted = own.parts_from(Course(rival, heave))
+    prove has_parted == part_ways(body, rival) by { unfold part_ways(body, rival) }
+    if not has_parted { return false }
+  }
+
+  true
+}
+
+fn Course.parts_from(self, rival: Course) -> Bool {
+  claim result == are_ever_apart(self, rival)
+
+  // Most rivals are far away by the time that they come to rest, so that frame is tried first.
+  last = rival.frames() - 1
+  if gap(@pose(last), rival.pose(last)) >= plain_gap { return true }
+  for frame in 0..max(@frames(), rival.frames()) {
+    if gap(@pose(frame), rival.pose(frame)) >= plain_gap { return true }
+  }
+
+  false
 }
