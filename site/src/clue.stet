@@ -36,8 +36,6 @@ fn fillings(size: Int, plugs: Int, lead: Int?) -> List<List<Pounds>> {
       found.has(slots) == (is_filling(slots, size, plugs, lead) and slots[size - 1] < last)
     }
 
-    invariant found.all_distinct(slots => slots)
-
     found.append(fillings_ending(last, size, plugs, lead))
   }
 

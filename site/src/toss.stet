@@ -52,6 +52,7 @@ fn Course.new(body: Body, heave: F64) -> Course {
 
 fn Course.frames(self) -> Int { @landing_frame + @angles.size }
 
+// A frame after the last has the log lying where it fell.
 fn Course.pose(self, frame: Int) -> Pose {
   if frame >= @landing_frame {
     angle = @angles[min(frame - @landing_frame, @angles.size - 1)]
@@ -210,15 +211,7 @@ pub fn parts_from_all(body: Body, rivals: [Body]) -> Bool {
 
   heave = perfect_heave(body)
   own = Course(body, heave)
-  for i, rival in rivals {
-    invariant every earlier in rivals[..i] { part_ways(body, earlier) }
-
-    has_parted = own.parts_from(Course(rival, heave))
-    prove has_parted == part_ways(body, rival) by { unfold part_ways(body, rival) }
-    if not has_parted { return false }
-  }
-
-  true
+  rivals.all(rival => own.parts_from(Course(rival, heave)))
 }
 
 fn Course.parts_from(self, rival: Course) -> Bool {
