@@ -99,3 +99,17 @@ test "watching again plays the same toss" {
   wait(9s)
   expect tab.texts(css(".summary")) == first
 }
+
+fn is_in_window(tab: BrowserTab, selector: Str, window_height: Int) -> Bool {
+  box = tab.bounding_box(css(selector))
+  box.y.round() >= 0.0 and (box.y + box.height).round() <= F64(window_height)
+}
+
+test "the toss can be seen on a phone that's held sideways" {
+  set_time_limit(120s)
+  tab = open_tab("/")
+  tab.resize(844, 390)
+  tab.type("Slot 5", "6")
+  toss_on_a_guess(tab)
+  expect is_in_window(tab, ".field", 390)
+}
