@@ -113,3 +113,22 @@ test "the toss can be seen on a phone that's held sideways" {
   toss_on_a_guess(tab)
   expect is_in_window(tab, ".field", 390)
 }
+
+test "in any window, the whole field shows while a toss plays, and the verdict once it's over" {
+  set_time_limit(240s)
+  (width, height) = each((568, 260), (640, 400), (1280, 480), (320, 480), (1280, 800))
+  tab = open_tab("/")
+  tab.resize(width, height)
+  tab.set_frame_rate(4)
+  tab.type("Slot 5", "6")
+  toss_on_a_guess(tab)
+  expect is_in_window(tab, ".field", height) and tab.is_focused(css(".result"))
+  wait(9s)
+  expect is_in_window(tab, ".summary h2", height)
+  tab.click("Watch again")
+  expect is_in_window(tab, ".field", height)
+  tab.click("Skip to the result")
+  expect is_in_window(tab, ".summary h2", height)
+  tab.reload()
+  expect is_in_window(tab, ".field", height)
+}
