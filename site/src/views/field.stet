@@ -12,6 +12,7 @@ const far_lane = "translate(20 -9)"
 pub view Field(original: Flight, twin: Flight, frame: Size, is_cheering: Bool) {
   <svg
     class="field"
+    id="field"
     viewBox="-130 -270 620 296"
     preserveAspectRatio="xMidYMax meet"
     role="img"

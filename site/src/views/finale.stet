@@ -32,6 +32,15 @@ pub view Finale(round: Round) {
     await frames.animate(elapsed => { @seconds += elapsed })
   }
 
+  // A short window can't hold both the field and the result.
+  task keep_in_view {
+    restart on @is_over
+
+    // After a reload, the browser first scrolls back to where it was.
+    _ = await Window.next_frame()
+    Window.scroll_into_view(if @is_over { "result" } else { "field" })
+  }
+
   <main class="finale">
     <field.Field
       original={@original}
