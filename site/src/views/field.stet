@@ -13,7 +13,7 @@ pub view Field(original: Flight, twin: Flight, frame: Size, is_cheering: Bool) {
   <svg
     class="field"
     id="field"
-    viewBox="-130 -270 620 296"
+    viewBox="-130 -315 620 341"
     preserveAspectRatio="xMidYMax meet"
     role="img"
     aria-label="The toss"
