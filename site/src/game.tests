@@ -145,6 +145,18 @@ test "a tab that missed a change to the twin doesn't toss one that its player ha
   expect tab.count(css(".field")) == 0 and tab.value("Slot 4") == "2"
 }
 
+test "a tab that missed a change of level still shows the toss that its player made" {
+  tab = open_tab("/")
+  tab.type("Slot 4", "9")
+  text = tab.stored(:local, "loaded-caber") else panic("a move is saved")
+  elsewhere = text.replace(`"level":"novice"`, `"level":"open"`)
+  tab.store(:local, "loaded-caber", elsewhere, is_heard: false)
+  toss_on_a_guess(tab)
+  expect tab.count(css(".field")) == 1
+  tab.click("Skip to the result")
+  expect tab.texts(css("figcaption")) == ["The log: 7 lb in slot 5", "Your twin: 9 lb in slot 4"]
+}
+
 // A save of the second Novice log, in the shape that the page writes.
 fn save_with_twin(slots: Str) -> Text {
   `{"level":"novice","levels":[["novice",{"results":[true],"twin":[SLOTS],"timed":[],"is_hinted":false,"is_tossed":false}]]}`.replace(
