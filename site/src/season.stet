@@ -43,7 +43,8 @@ pub spec fn Season.may_follow(self, earlier: Season) -> Bool {
 // Makes a move on the log that the player was looking at. Their tab may have missed what another
 // did, so a move on a log that has since been left behind does nothing.
 pub fn Season.make(edit self, move: Move, seen: Deal) {
-  claim @level == if move is :choose_level(chosen) { chosen } else { old @level }
+  // Nobody is taken out of the level that they're playing, unless they choose another.
+  claim @level == if move is :choose_level(chosen) { chosen } else { seen.level }
   claim every other in Level.all {
     other == seen.level or @progress(other) == old @progress(other)
   }
