@@ -41,7 +41,7 @@ pub spec fn Season.may_follow(self, earlier: Season) -> Bool {
 }
 
 // Makes a move on the log that the player was looking at. Their tab may have missed what another
-// did, so a move on a log that has since been left behind does nothing.
+// did, so a move on a log that has since been left behind changes no log or score.
 pub fn Season.make(edit self, move: Move, seen: Deal) {
   // Nobody is taken out of the level that they're playing, unless they choose another.
   claim @level == if move is :choose_level(chosen) { chosen } else { seen.level }
@@ -53,7 +53,7 @@ pub fn Season.make(edit self, move: Move, seen: Deal) {
   claim @progress(seen.level)
     == if was.log_number() == seen.number { was.after(move, seen.puzzle) } else { was }
 
-  if move is :choose_level(chosen) { @level = chosen }
+  @level = if move is :choose_level(chosen) { chosen } else { seen.level }
   progress = @progress(seen.level)
   if progress.log_number() == seen.number {
     @levels[seen.level] = progress.after(move, seen.puzzle)
