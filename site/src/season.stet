@@ -16,7 +16,7 @@ pub type Move =
   | choose_level(Level)
 
 pub type Season { pub readonly level: Level = :novice, levels: Map<Level, Progress> = Map() }
-  // This binds every way to change a season, including one that's added later.
+  // This binds every method, including one that's added later, but not a plain function.
   claim every method { @may_follow(old self) }
 
 pub Season is Json
@@ -25,9 +25,9 @@ pub fn Season.new() -> Season { Season {} }
 
 pub fn Season.progress(self, level: Level) -> Progress { @levels.get(level) else Progress {} }
 
-// In each level, a log that hasn't been tossed stays the current one, and isn't scored. One that
-// has been tossed stays just as it is, or else is scored once and truly, and the next starts
-// afresh.
+// In each level, a log that hasn't been tossed stays the current one, keeps its timings and its
+// hint, and isn't scored. One that has been tossed stays just as it is, or else is scored once and
+// truly, and the next starts afresh.
 pub spec fn Season.may_follow(self, earlier: Season) -> Bool {
   every level in Level.all {
     (was, now) = (earlier.progress(level), @progress(level))
@@ -36,6 +36,8 @@ pub spec fn Season.may_follow(self, earlier: Season) -> Bool {
       now == was or (now.results == was.results + [was.twin == dealt.hidden] and now.is_fresh())
     } else {
       now.results == was.results
+        and (now.is_hinted or not was.is_hinted)
+        and every peg in Peg.all { now.timed.has(peg) or not was.timed.has(peg) }
     }
   }
 }
