@@ -66,6 +66,9 @@ pub fn Evidence.advice(self, twin: Loading) -> Advice {
 
   claim if result is :steer(_, _) { not keeps_time(@puzzle, @timed, twin) }
 
+  // Nobody is sent to another peg once the log has been ringed.
+  claim if result is :time_another_peg | :rule_out(_) { @located() is none }
+
   if @timed.is_empty() { return :time_a_peg }
   if @suspects.has(twin) {
     return if @suspects.size == 1 { :toss_it } else { :rule_out(@suspects.size - 1) }
