@@ -4,7 +4,8 @@
 // first Novice log has 7 lb in slot 5, and the first Amateur log has 5 lb in slot 6 and 4 lb in
 // slot 7.
 import json
-import test_tabs { BrowserTab, css, wait }
+import test_tabs { BrowserTab, css, open_blank_tab, wait }
+import ./loading { Loading }
 import ./puzzle { Level }
 import ./season { Progress }
 
@@ -22,6 +23,11 @@ pub fn number(text: Str) -> F64 {
   text.replace("%", "").to_float() else panic("{text} isn't a number")
 }
 
+// The numbers in a viewBox, or in a transform's "translate(X Y)".
+pub fn numbers(tab: BrowserTab, selector: Str, name: Str) -> List<F64> {
+  attribute(tab, selector, name).replace("translate(", "").cut(')').0.words().list().map(number)
+}
+
 pub fn toss_on_a_guess(tab: BrowserTab) {
   tab.click("Toss the caber")
   tab.click("Toss anyway")
@@ -32,4 +38,13 @@ pub fn save_text(level: Level, progress: Progress) -> Text {
   `{"level":"LEVEL","levels":[["LEVEL",PROGRESS]]}`
     .replace("LEVEL", level.name)
     .replace("PROGRESS", json.encode(progress))
+}
+
+// Opens a tab on a log that has just been tossed.
+pub fn watch_toss(level: Level, log_number: Int, twin: Loading) -> BrowserTab {
+  tab = open_blank_tab()
+  progress = Progress { results: List.filled(log_number - 1, false), twin, is_tossed: true }
+  tab.store(:local, "loaded-caber", save_text(level, progress))
+  tab.visit("/")
+  tab
 }

@@ -1,4 +1,6 @@
+import ./clue { Clue }
 import ./loading { Loading, Pounds }
+import ./puzzle { Level }
 
 fn body_with(pounds: [Pounds; 9]) -> Body {
   loaded: Loading = pounds.map(it => it)
@@ -33,6 +35,14 @@ test "a twin that's far too light spins past its butt and lands on its tip" {
   tumble = flight(caber.body_of(loading.bare()), heave)
   expect tumble.ending == :overspun
   expect tumble.poses.all(pose => pose.y > -0.001)
+}
+
+// The page says that a twin which lands on its tip has spun too far, so none may spin too little.
+test "under its clue's softest heave, every twin gets past level before it lands" {
+  level = each(Level.all)
+  twins = Clue { plugs: level.plugs, lead: level.totals.max() }.loadings().map(caber.body_of)
+  softest = twins.map(perfect_heave).min() else panic("a clue allows some loading")
+  expect twins.all(twin => landing(twin, softest).angle > pi / 2.0)
 }
 
 test "a little less heave and the log falls back, and a little more and it's over sooner" {

@@ -1,5 +1,5 @@
 import test_tabs { BrowserTab, css, open_tab, wait }
-import ../helpers { attribute, number, time_from, toss_on_a_guess }
+import ../helpers { attribute, numbers, time_from, toss_on_a_guess, watch_toss }
 
 with test_tabs
 
@@ -7,9 +7,9 @@ fn are_together(tab: BrowserTab) -> Bool {
   attribute(tab, ".original .caber", "transform") == attribute(tab, ".twin .caber", "transform")
 }
 
-// A log's transform begins "translate(X Y)".
-fn tip_x(tab: BrowserTab, side: Str) -> F64 {
-  number(attribute(tab, ".{side} .caber", "transform").replace("translate(", "").cut(' ').0)
+fn tip(tab: BrowserTab, side: Str) -> (F64, F64) {
+  place = numbers(tab, ".{side} .caber", "transform")
+  (place[0], place[1])
 }
 
 test "the toss waits for a twin that fits the clue" {
@@ -76,7 +76,7 @@ test "a wrong answer is shown beside the truth, with the peg that gives it away"
   toss_on_a_guess(tab)
   tab.click("Skip to the result")
   expect tab.is_visible("They parted ways.") and tab.count(css(".cheering")) == 0
-  expect ((tip_x(tab, "original") - tip_x(tab, "twin")) / 12.0).round() == 31.0
+  expect ((tip(tab, "original").0 - tip(tab, "twin").0) / 12.0).round() == 31.0
   expect tab.texts(css(".summary p")) == [
     "The log went over, but your twin fell back. Their tips were as much as 31 feet apart. From peg C, your twin swings 162 ms slow.",
   ]
@@ -85,6 +85,29 @@ test "a wrong answer is shown beside the truth, with the peg that gives it away"
   expect attribute(tab, ".field .plug", "cx") == "78"
   expect attribute(tab, "figure:not(.twin) .plug", "cx") == "96"
     and attribute(tab, "figure.twin .plug", "cx") == "78"
+}
+
+// The two-foot rule is proved of one heave, and this log keeps it by a tenth of an inch.
+test "the page plays the very toss that the dealer checked" {
+  set_time_limit(120s)
+  tab = watch_toss(:open, 92, [0, 0, 0, 0, 0, 0, 0, 9, 1])
+
+  // They're furthest apart as they fall, at the very end.
+  wait(6s)
+  var widest = 0.0
+  while tab.count(css(".summary")) == 0 {
+    wait(10ms)
+    (log, twin) = (tip(tab, "original"), tip(tab, "twin"))
+    widest = max(widest, (log.0 - twin.0).hypot(log.1 - twin.1))
+  }
+
+  expect 24.0 <= widest < 24.2
+}
+
+test "a twin that lands on its tip is said to have spun too far" {
+  tab = watch_toss(:open, 16, [0, 0, 0, 0, 0, 0, 0, 1, 1])
+  tab.click("Skip to the result")
+  expect tab.has_text(css(".summary"), "your twin spun too far and landed on its tip.")
 }
 
 test "watching again plays the same toss" {
