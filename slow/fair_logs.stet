@@ -1,12 +1,15 @@
 // Offers the dealer every loading that a level's clue allows, and checks that it accepts the same
-// ones as ever. A log is the first fair loading in a shuffle, so if one were gained or lost, some
-// later log would be swapped in the middle of play. It takes a few minutes:
+// ones as ever. If one were gained or lost, logs would be swapped in the middle of play. It takes a
+// few minutes:
 //
 //     stet build slow/fair_logs.stet && tmp/fair_logs
+//
+// With --write, it also saves what it found in site/src/fair_logs.txt, which the page deals from.
 import codec
+import io
 import parallel
 import sha256
-import /site/src/clue { Clue }
+import /site/src/deck
 import /site/src/puzzle { Level }
 
 // How many loadings are fair, and a digest of them in order.
@@ -17,17 +20,12 @@ table pinned(level: Level) -> Str {
   :champion => "16870 90cd559c33a9a717"
 }
 
-fn fair_logs(level: Level) -> Text {
-  leads: List<Int?> = if level.totals.is_empty() {
-    [none]
-  } else {
-    level.totals.map(it => some(it))
-  }
-
+fn fair_logs(level: Level, edit listing: Text) -> Text {
   var fair = List<Text>()
-  for lead in leads {
-    clue = Clue { plugs: level.plugs, lead }
-    for found in parallel.map(clue.loadings(), hidden => puzzle.first_fair(clue, [hidden])) {
+  for clue in level.clues() {
+    puzzles = parallel.map(clue.loadings(), hidden => puzzle.first_fair(clue, [hidden]))
+    listing.add(deck.line_for(clue, puzzles.map(found => found is not none)))
+    for found in puzzles {
       if found is some(dealt) { fair.push(dealt.hidden.map(pounds => "{pounds}").join("")) }
     }
   }
@@ -36,9 +34,9 @@ fn fair_logs(level: Level) -> Text {
 }
 
 fn main() -> u8 {
-  var status: u8 = 0
+  var status: u8 = 0, listing = ""
   for level in Level.all {
-    found = fair_logs(level)
+    found = fair_logs(level, edit listing)
     if found == pinned(level) {
       Console.print("{level.title} is unchanged.")
     } else {
@@ -47,5 +45,6 @@ fn main() -> u8 {
     }
   }
 
+  if Env.args().any(arg => arg == "--write") { io.save("site/src/fair_logs.txt", listing) }
   status
 }

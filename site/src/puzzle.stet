@@ -24,6 +24,11 @@ pub Level is Json
 
 pub fn Level.next(self) -> Level? { Level.all.get(Int(self) + 1) }
 
+pub fn Level.clues(self) -> List<Clue> {
+  if @totals.is_empty() { return [Clue { plugs: @plugs }] }
+  @totals.map(lead => Clue { plugs: @plugs, lead })
+}
+
 pub type Puzzle { pub readonly clue: Clue, pub readonly hidden: Loading }
   claim @clue.allows(@hidden)
   // Every other allowed loading is at least a hundredth of a second out, from some peg.

@@ -18,16 +18,7 @@ test "the dealer passes over unfair and disallowed loadings" {
 
 test "every clue that a level can give has a fair loading, so dealing can't fail" {
   level = each(Level.all)
-  leads: List<Int?> = if level.totals.is_empty() {
-    [none]
-  } else {
-    level.totals.map(it => some(it))
-  }
-
-  for lead in leads {
-    clue = Clue { plugs: level.plugs, lead }
-    expect first_fair(clue, clue.loadings()) is not none
-  }
+  for clue in level.clues() { expect first_fair(clue, clue.loadings()) is not none }
 }
 
 test "each level deals varied logs of its own kind" {

@@ -1,0 +1,44 @@
+// Each level's fair logs. Finding them takes minutes, so slow/fair_logs.stet has listed them ahead
+// of time. The list only proposes, and the dealer still checks each log that it deals.
+import codec
+import ./clue { Clue }
+import ./puzzle { Level }
+
+// A line has a clue's name, and then in base64 a bit for each of its loadings, set if that's fair.
+const listing: Str = embed "fair_logs.txt"
+const fair_bits = Map.of(listing.lines(), read_line)
+
+fn read_line(line: Str) -> (Text, List<u8>) {
+  (name, some(bits)) = line.cut(' ') else panic("a line has a name and its bits")
+  (name, codec.from_base64(bits) else panic("the bits are in base64"))
+}
+
+fn name_of(clue: Clue) -> Text {
+  if clue.lead is some(lead) { "{clue.plugs}-plug-{lead}-lb" } else { "{clue.plugs}-plug" }
+}
+
+// Makes a clue's line, given whether each of its loadings is fair.
+pub fn line_for(clue: Clue, verdicts: [Bool]) -> Text {
+  var bits = List.filled(verdicts.size.ceil_div(8), u8(0))
+  for place, is_fair in verdicts {
+    if is_fair { bits[place / 8] |= 1 << (place % 8) }
+  }
+
+  "{name_of(clue)} {codec.base64(bits)}\n"
+}
+
+// A card names a log by its place among its clue's loadings, so that only that clue's have to be
+// worked out.
+data Card { clue: Clue, place: Int }
+
+fn fair_cards(level: Level) -> List<Card> {
+  var cards = List<Card>()
+  for clue in level.clues() {
+    bits = fair_bits.get(name_of(clue)) else panic("every clue is listed")
+    for place in 0..bits.size * 8 {
+      if (bits[place / 8] >> (place % 8)) & 1 == 1 { cards.push(Card { clue, place }) }
+    }
+  }
+
+  cards
+}
