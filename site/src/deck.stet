@@ -1,7 +1,10 @@
-// Each level's fair logs. Finding them takes minutes, so slow/fair_logs.stet has listed them ahead
-// of time. The list only proposes, and the dealer still checks each log that it deals.
+// Each level's fair logs, and the order that they come in. Finding them takes minutes, so
+// slow/fair_logs.stet has listed them ahead of time. The list only proposes, and the dealer still
+// checks each log that it deals.
 import codec
+import random
 import ./clue { Clue }
+import ./loading { Loading }
 import ./puzzle { Level }
 
 // A line has a clue's name, and then in base64 a bit for each of its loadings, set if that's fair.
@@ -29,7 +32,9 @@ pub fn line_for(clue: Clue, verdicts: [Bool]) -> Text {
 
 // A card names a log by its place among its clue's loadings, so that only that clue's have to be
 // worked out.
-data Card { clue: Clue, place: Int }
+pub data Card { clue: Clue, place: Int }
+
+pub fn Card.loading(self) -> Loading { @clue.loadings()[@place] }
 
 fn fair_cards(level: Level) -> List<Card> {
   var cards = List<Card>()
@@ -41,4 +46,27 @@ fn fair_cards(level: Level) -> List<Card> {
   }
 
   cards
+}
+
+// These were the first logs before there was a deck, so they stay on top of it.
+table first_card(level: Level) -> Card {
+  :novice   => Card { clue: Clue { plugs: 1 }, place: 42 }
+  :amateur  => Card { clue: Clue { plugs: 2, lead: 9 }, place: 143 }
+  :open     => Card { clue: Clue { plugs: 2 }, place: 419 }
+  :champion => Card { clue: Clue { plugs: 3, lead: 14 }, place: 4466 }
+}
+
+// A change to this order would swap logs in the middle of play.
+fn shuffled(level: Level) -> List<Card> {
+  var cards = fair_cards(level), rng = random.stream(0, Int(level))
+  rng.shuffle(edit cards)
+  first = cards.find(first_card(level)) else panic("a level's first log is fair")
+  cards.swap(0, first)
+  cards
+}
+
+// Logs are numbered from 1, and after the last card the deck starts over.
+pub fn card(level: Level, number: Int) -> Card {
+  cards = shuffled(level)
+  cards[(number - 1).floor_mod(cards.size)]
 }

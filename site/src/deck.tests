@@ -31,3 +31,37 @@ test "a line reads back, with its first loading in the lowest bit" {
   line = line_for(Clue { plugs: 2, lead: 7 }, verdicts)
   expect read_line(line.trim()) == ("2-plug-7-lb", [5, 1])
 }
+
+test "a level's deck has each of its fair logs once" {
+  level = each(Level.all)
+  logs = spelled(level, shuffled(level))
+  expect logs.sorted() == spelled(level, fair_cards(level)).sorted()
+  expect Set.of(logs).size == logs.size
+}
+
+table pinned_order(level: Level) -> Str {
+  :novice   => "81 488b9ba03977c7a3"
+  :amateur  => "1965 0e744ce67fb85b1d"
+  :open     => "1375 7e3f9a638374fc25"
+  :champion => "16870 976bea8760a4a3fe"
+}
+
+// A save holds only a log's number, so if this fails, players' logs would be swapped.
+test "the whole order stays the same" {
+  level = each(Level.all)
+  expect digest(spelled(level, shuffled(level))) == pinned_order(level)
+}
+
+// Stepping through the list by any fixed stride would give one step every time.
+test "no step from one log to the next is common" {
+  level = each(Level.all)
+  (listed, cards) = (fair_cards(level), shuffled(level))
+  ranks = Map.of(List.filled_by(listed.size, i => i), i => (listed[i], i))
+  places = cards.map(card => ranks.get(card) else panic("every card is listed"))
+  var steps = Map<Int, Int>()
+  for i in 1..places.size {
+    steps.get_or_insert((places[i] - places[i - 1]).floor_mod(places.size), 0) += 1
+  }
+
+  expect steps.all((_, times) => times < 10)
+}

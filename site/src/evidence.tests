@@ -23,7 +23,7 @@ test "the advice leads from the first peg to the toss" {
 }
 
 test "a twin that keeps time isn't called right while another loading does too" {
-  dealt = puzzle.deal(:champion, 1)
+  dealt = puzzle.deal(:champion, 1, :new_order)
   evidence = Evidence(dealt, [Peg.b])
   expect evidence.suspects.size == 5
   expect evidence.suspects.all(twin => evidence.advice(twin) == :rule_out(4))

@@ -1,9 +1,10 @@
-// Dealing a log. The dealer proposes loadings at random, and one is used only if its pegs tell it
-// apart from every other loading that its clue allows, and its toss would show each of them up.
+// Dealing a log. The dealer is offered loadings, and uses one only if its pegs tell it apart from
+// every other loading that its clue allows, and its toss would show each of them up.
 import json { Json }
 import random
 import ./caber { Peg }
 import ./clue { Clue }
+import ./deck
 import ./loading { Loading }
 import ./toss
 
@@ -97,8 +98,12 @@ fn toss_shows_up(hidden: Loading, others: [Loading]) -> Bool {
   toss.parts_from_all(caber.body_of(hidden), others.map(caber.body_of))
 }
 
-// A level and a number always give the same log, so friends can compare notes.
-pub fn deal(level: Level, number: Int) -> Puzzle {
+// The new order goes through a level's deck. The old one drew each log by itself, and so repeated
+// some. It's kept for the logs that were in play when the order changed.
+pub type Order = old_order | new_order
+
+// In each order, a level and a number always give the same log, so friends can compare notes.
+pub fn deal(level: Level, number: Int, order: Order) -> Puzzle {
   claim result.clue.plugs == level.plugs and level.plugs > 0
   claim if result.clue.lead is some(lead) {
     level.totals.has(lead)
@@ -106,6 +111,18 @@ pub fn deal(level: Level, number: Int) -> Puzzle {
     level.totals.is_empty()
   }
 
+  match order {
+    :old_order => draw_at_random(level, number)
+    :new_order => take_from_deck(level, number)
+  }
+}
+
+fn take_from_deck(level: Level, number: Int) -> Puzzle {
+  card = deck.card(level, number)
+  first_fair(card.clue, [card.loading()]) else panic("only fair logs are listed")
+}
+
+fn draw_at_random(level: Level, number: Int) -> Puzzle {
   var rng = random.stream(number, Int(level))
   clue = Clue { plugs: level.plugs, lead: rng.choice(level.totals) }
   var proposals = clue.loadings()
@@ -115,10 +132,10 @@ pub fn deal(level: Level, number: Int) -> Puzzle {
 
 // A log with its place in its level, so that nothing can be played or scored against the wrong one.
 pub type Deal { pub readonly level: Level, pub readonly number: Int, pub readonly puzzle: Puzzle }
-  claim identical(@puzzle, deal(@level, @number))
+  claim identical(@puzzle, deal(@level, @number, :old_order))
 
 pub fn Deal.new(level: Level, number: Int) -> Deal {
   claim result.level == level and result.number == number
 
-  Deal { level, number, puzzle: deal(level, number) }
+  Deal { level, number, puzzle: deal(level, number, :old_order) }
 }

@@ -22,8 +22,8 @@ test "every clue that a level can give has a fair loading, so dealing can't fail
 }
 
 test "each level deals varied logs of its own kind" {
-  level = each(Level.all)
-  puzzles = [1, 2, 3, 4, 5].map(number => deal(level, number))
+  (level, order) = (each(Level.all), each(Order.all))
+  puzzles = [1, 2, 3, 4, 5].map(number => deal(level, number, order))
   expect Set.of(puzzles.map(puzzle => puzzle.hidden)).size == 5
   expect puzzles.all(puzzle => loading.plug_count(puzzle.hidden) == level.plugs)
   expect puzzles.all(puzzle => (puzzle.clue.lead is none) == (level is :novice | :open))
@@ -40,7 +40,7 @@ fn narrowest_parting(clue: Clue, hidden: Loading) -> F64 {
 
 test "every wrong answer parts from a dealt log by two feet or more" {
   set_time_limit(120s)
-  dealt = deal(each(Level.all), each(1..=10))
+  dealt = deal(each(Level.all), each(1..=10), each(Order.all))
   expect narrowest_parting(dealt.clue, dealt.hidden) >= 24.0
 }
 
@@ -66,23 +66,24 @@ test "the closest calls are dealt if they part by two feet, and not if they fall
   expect (first_fair(clue, [hidden]) is not none) == (inches >= 24.0)
 }
 
-test "Open log 92 and Champion log 126 part from every wrong answer, with little to spare" {
-  dealt = each(deal(:open, 92), deal(:champion, 126))
+test "the old Open log 92 and Champion log 126 part from every wrong answer, with little to spare" {
+  dealt = each(deal(:open, 92, :old_order), deal(:champion, 126, :old_order))
   expect 24.0 <= narrowest_parting(dealt.clue, dealt.hidden) < 24.4
 }
 
 // A save holds only a log's number, so a change to the dealing would swap logs in the middle of
 // play.
 test "each level's first log stays the same" {
-  expect deal(:novice, 1).hidden == [0, 0, 0, 0, 7, 0, 0, 0, 0]
-  expect deal(:amateur, 1).hidden == [0, 0, 0, 0, 0, 5, 4, 0, 0]
-  expect deal(:open, 1).hidden == [0, 6, 0, 7, 0, 0, 0, 0, 0]
-  expect deal(:champion, 1).hidden == [7, 0, 0, 0, 1, 0, 0, 0, 6]
+  order = each(Order.all)
+  expect deal(:novice, 1, order).hidden == [0, 0, 0, 0, 7, 0, 0, 0, 0]
+  expect deal(:amateur, 1, order).hidden == [0, 0, 0, 0, 0, 5, 4, 0, 0]
+  expect deal(:open, 1, order).hidden == [0, 6, 0, 7, 0, 0, 0, 0, 0]
+  expect deal(:champion, 1, order).hidden == [7, 0, 0, 0, 1, 0, 0, 0, 6]
 }
 
 fn digest_of_logs(level: Level, numbers: [Int]) -> Text {
   logs = numbers.map(number => {
-    dealt = deal(level, number)
+    dealt = deal(level, number, :old_order)
     "{dealt.clue.lead else 0}:{dealt.hidden.map(pounds => "{pounds}").join("")}"
   })
 
@@ -97,9 +98,28 @@ table pinned_digest(level: Level) -> Str {
 }
 
 // If this fails, players' logs would be swapped. slow/fair_logs.stet looks beyond these.
-test "each level's first hundred logs stay the same, and so do some far ones" {
+test "the old order's first hundred logs stay the same, and so do some far ones" {
   set_time_limit(240s)
   level = each(Level.all)
   numbers = List.filled_by(100, i => i + 1) + [126, 256, 257, 1000, 65_537, 1_000_000]
   expect digest_of_logs(level, numbers) == pinned_digest(level)
+}
+
+test "Novice deals its 81 loadings once each, and then starts over" {
+  logs = List.filled_by(162, i => deal(:novice, i + 1, :new_order).hidden)
+  expect logs[..81].sorted() == Clue { plugs: 1 }.loadings().sorted()
+  expect logs[81..] == logs[..81]
+}
+
+test "each level starts over after its last fair log" {
+  set_time_limit(120s)
+  (level, count) = each((Level.amateur, 1965), (Level.open, 1375), (Level.champion, 16_870))
+  for number in [1, 2, count] {
+    expect deal(level, number + count, :new_order) == deal(level, number, :new_order)
+  }
+}
+
+test "the dealer accepts whichever log comes up" (level: Level, number: u32) {
+  set_time_limit(120s)
+  expect deal(level, Int(number) + 1, :new_order).clue.plugs == level.plugs
 }

@@ -31,7 +31,7 @@ pub fn Season.progress(self, level: Level) -> Progress { @levels.get(level) else
 pub spec fn Season.may_follow(self, earlier: Season) -> Bool {
   every level in Level.all {
     (was, now) = (earlier.progress(level), @progress(level))
-    dealt = puzzle.deal(level, was.results.size + 1)
+    dealt = puzzle.deal(level, was.results.size + 1, :old_order)
     if was.is_tossed and dealt.clue.allows(was.twin) {
       now == was or (now.results == was.results + [was.twin == dealt.hidden] and now.is_fresh())
     } else {

@@ -2,7 +2,7 @@ import ./loading { Pounds, Slot }
 
 type Step = pour(Slot, Pounds) | time(Peg) | ask | toss
 
-const dealt = puzzle.deal(:novice, 1)
+const dealt = puzzle.deal(:novice, 1, :new_order)
 
 test "a round that's saved after any moves is resumed just as it was" (moves: List<Step>) {
   var round = Round(dealt)

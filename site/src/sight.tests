@@ -65,7 +65,7 @@ test "two logs with the same clue, times and hint look alike until another peg i
   expect words(one, first) == words(other, second)
 
   // The twin gets the first log's plugs, so it's right in one tab and wrong in the other.
-  for slot, pounds in puzzle.deal(pair.level, first).hidden {
+  for slot, pounds in puzzle.deal(pair.level, first, :old_order).hidden {
     for tab in [one, other] { tab.type("Slot {slot + 1}", "{pounds}") }
   }
 
