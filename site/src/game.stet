@@ -16,7 +16,8 @@ pub live log_number = @progress.log_number()
 pub live results = @progress.results
 
 // These stay the same while the twin is loaded, so the searches aren't run again for each pound.
-live dealt = Deal(@level, @log_number)
+live order = @progress.order
+live dealt = Deal(@level, @log_number, @order)
 live timed = @round.timed
 pub live allowed = @dealt.puzzle.clue.loadings()
 live evidence = Evidence(@dealt.puzzle, @timed)

@@ -105,7 +105,8 @@ test "a timing that ends while the question is open doesn't cancel the toss" {
 
 // Another tab writes this, and a tab that's frozen or in the back/forward cache doesn't hear it.
 fn miss_a_save(tab: BrowserTab, progress: Progress) {
-  tab.store(:local, "loaded-caber", save_text(:novice, progress), is_heard: false)
+  text = save_text(:novice, Progress { ..progress, order: :new_order })
+  tab.store(:local, "loaded-caber", text, is_heard: false)
 }
 
 test "a tab that missed a toss can't take it back" {
@@ -159,7 +160,7 @@ test "a tab that missed a change of level still shows the toss that its player m
 
 // A save of the second Novice log, in the shape that the page writes.
 fn save_with_twin(slots: Str) -> Text {
-  `{"level":"novice","levels":[["novice",{"results":[true],"twin":[SLOTS],"timed":[],"is_hinted":false,"is_tossed":false}]]}`.replace(
+  `{"level":"novice","levels":[["novice",{"results":[true],"twin":[SLOTS],"timed":[],"is_hinted":false,"is_tossed":false,"order":"new_order"}]]}`.replace(
     "SLOTS",
     slots,
   )

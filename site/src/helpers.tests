@@ -40,7 +40,7 @@ pub fn save_text(level: Level, progress: Progress) -> Text {
     .replace("PROGRESS", json.encode(progress))
 }
 
-// Opens a tab on a log that has just been tossed.
+// Opens a tab on a log of the old order that has just been tossed.
 pub fn watch_toss(level: Level, log_number: Int, twin: Loading) -> BrowserTab {
   tab = open_blank_tab()
   progress = Progress { results: List.filled(log_number - 1, false), twin, is_tossed: true }

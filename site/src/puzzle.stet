@@ -102,6 +102,8 @@ fn toss_shows_up(hidden: Loading, others: [Loading]) -> Bool {
 // some. It's kept for the logs that were in play when the order changed.
 pub type Order = old_order | new_order
 
+pub Order is Json
+
 // In each order, a level and a number always give the same log, so friends can compare notes.
 pub fn deal(level: Level, number: Int, order: Order) -> Puzzle {
   claim result.clue.plugs == level.plugs and level.plugs > 0
@@ -131,11 +133,16 @@ fn draw_at_random(level: Level, number: Int) -> Puzzle {
 }
 
 // A log with its place in its level, so that nothing can be played or scored against the wrong one.
-pub type Deal { pub readonly level: Level, pub readonly number: Int, pub readonly puzzle: Puzzle }
-  claim identical(@puzzle, deal(@level, @number, :old_order))
+pub type Deal {
+  pub readonly level: Level,
+  pub readonly number: Int,
+  pub readonly order: Order,
+  pub readonly puzzle: Puzzle,
+}
+  claim identical(@puzzle, deal(@level, @number, @order))
 
-pub fn Deal.new(level: Level, number: Int) -> Deal {
-  claim result.level == level and result.number == number
+pub fn Deal.new(level: Level, number: Int, order: Order) -> Deal {
+  claim result.level == level and result.number == number and result.order == order
 
-  Deal { level, number, puzzle: deal(level, number, :old_order) }
+  Deal { level, number, order, puzzle: deal(level, number, order) }
 }

@@ -2,7 +2,7 @@
 import json { Json }
 import ./caber { Peg }
 import ./loading { Loading, Pounds, Slot, slot_count }
-import ./puzzle { Deal, Level, Puzzle }
+import ./puzzle { Deal, Level, Order, Puzzle }
 import ./round { Round }
 
 // All that a player can do. A toss names the twin that the player meant to toss.
@@ -23,19 +23,22 @@ pub Season is Json
 
 pub fn Season.new() -> Season { Season {} }
 
-pub fn Season.progress(self, level: Level) -> Progress { @levels.get(level) else Progress {} }
+pub fn Season.progress(self, level: Level) -> Progress {
+  @levels.get(level) else Progress { order: :new_order }
+}
 
 // In each level, a log that hasn't been tossed stays the current one, keeps its timings and its
 // hint, and isn't scored. One that has been tossed stays just as it is, or else is scored once and
-// truly, and the next starts afresh.
+// truly, and the next starts afresh in the new order.
 pub spec fn Season.may_follow(self, earlier: Season) -> Bool {
   every level in Level.all {
     (was, now) = (earlier.progress(level), @progress(level))
-    dealt = puzzle.deal(level, was.results.size + 1, :old_order)
+    dealt = puzzle.deal(level, was.results.size + 1, was.order)
     if was.is_tossed and dealt.clue.allows(was.twin) {
       now == was or (now.results == was.results + [was.twin == dealt.hidden] and now.is_fresh())
     } else {
       now.results == was.results
+        and now.order == was.order
         and (now.is_hinted or not was.is_hinted)
         and every peg in Peg.all { now.timed.has(peg) or not was.timed.has(peg) }
     }
@@ -53,11 +56,15 @@ pub fn Season.make(edit self, move: Move, seen: Deal) {
 
   spec was = old @progress(seen.level)
   claim @progress(seen.level)
-    == if was.log_number() == seen.number { was.after(move, seen.puzzle) } else { was }
+    == if was.log_number() == seen.number and was.order == seen.order {
+      was.after(move, seen.puzzle)
+    } else {
+      was
+    }
 
   @level = if move is :choose_level(chosen) { chosen } else { seen.level }
   progress = @progress(seen.level)
-  if progress.log_number() == seen.number {
+  if progress.log_number() == seen.number and progress.order == seen.order {
     @levels[seen.level] = progress.after(move, seen.puzzle)
   }
 }
@@ -69,6 +76,8 @@ pub data Progress {
   timed: List<Peg> = [],
   is_hinted: Bool = false,
   is_tossed: Bool = false,
+  // A save that doesn't say was written before there was a new order.
+  order: Order = :old_order,
 }
 
 pub Progress is Json
@@ -76,7 +85,11 @@ pub Progress is Json
 pub fn Progress.log_number(self) -> Int { @results.size + 1 }
 
 spec fn Progress.is_fresh(self) -> Bool {
-  @twin.all(pounds => pounds == 0) and @timed.is_empty() and not @is_hinted and not @is_tossed
+  @twin.all(pounds => pounds == 0)
+    and @timed.is_empty()
+    and not @is_hinted
+    and not @is_tossed
+    and @order == :new_order
 }
 
 // This makes the saved moves again, so a save that has been edited can't break a round's rules.
@@ -96,7 +109,7 @@ pub fn Progress.resume(self, puzzle: Puzzle) -> Round {
 
 fn Progress.keeping(self, round: Round) -> Progress {
   Progress {
-    results: @results,
+    ..self,
     twin: round.twin,
     timed: round.timed,
     is_hinted: round.is_hinted,
@@ -119,6 +132,7 @@ fn Progress.after(self, move: Move, puzzle: Puzzle) -> Progress {
   claim if was_tossed and move is not :next_log { result == self }
   claim if not was_tossed {
     result.results == @results
+      and result.order == @order
       and result.twin == match move {
         :set_plug(slot, pounds) => @twin.with_item_at(slot, pounds)
         :empty_twin => loading.bare()
@@ -133,7 +147,8 @@ fn Progress.after(self, move: Move, puzzle: Puzzle) -> Progress {
 
   var round = @resume(puzzle)
   if round.is_tossed {
-    return if move is :next_log { Progress { results: @results + [round.is_won()] } } else { self }
+    if move is not :next_log { return self }
+    return Progress { results: @results + [round.is_won()], order: :new_order }
   }
 
   match move {

@@ -28,5 +28,12 @@ test "a log that hasn't been tossed can't be left behind" {
   progress = Progress { results: [false], twin: dealt.hidden }
   expect progress.after(:next_log, dealt) == progress
   tossed = Progress { ..progress, is_tossed: true }
-  expect tossed.after(:next_log, dealt) == Progress { results: [false, true] }
+  expect tossed.after(:next_log, dealt) == Progress { results: [false, true], order: :new_order }
+}
+
+test "a move on a log of one order doesn't touch the same number's log in the other" {
+  saved = Progress { results: [true], order: :old_order }
+  var season = Season { levels: Map.of([Level.novice], level => (level, saved)) }
+  season.make(:set_plug(0, 1), Deal(:novice, 2, :new_order))
+  expect season.progress(:novice) == saved
 }

@@ -7,6 +7,7 @@ import ./season { Progress }
 with test_tabs
 
 // Two logs of a level with different plugs, but the same clue and the same times from two pegs.
+// They're numbered in the old order.
 data Lookalikes { level: Level, numbers: (Int, Int), pegs: List<Text>, share_a_hint: Bool }
 
 const lookalikes = [
