@@ -67,17 +67,18 @@ test "the notebook has a row for each timed peg, and follows the twin" {
   expect tab.texts(css(".gap")) == ["in step", "in step"]
 }
 
-test "a timing that's interrupted isn't noted" {
+test "a timing that's interrupted is noted all the same" {
   tab = open_tab("/")
   tab.click("Hang from peg A")
   wait(4s)
   tab.click("Hang from peg B")
+  expect tab.texts(css(".peg-chip")) == ["A"]
   wait(4s)
   tab.click("Take down")
+  expect tab.texts(css(".peg-chip")) == ["A", "B"]
   wait(10s)
-  expect tab.count(css(".peg-chip")) == 0
   time_from(tab, "E")
-  expect tab.texts(css(".peg-chip")) == ["E"]
+  expect tab.texts(css(".peg-chip")) == ["A", "B", "E"]
 }
 
 test "the notebook counts the loadings that still fit" {

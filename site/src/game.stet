@@ -1,5 +1,5 @@
-// The state that the whole page shares. It all follows from the saved season, so a reload or a
-// second tab shows the same round, and doesn't give a second toss.
+// The state that the whole page shares. The round follows from the saved season, so a reload or a
+// second tab shows the same one, and doesn't give a second toss.
 import storage
 import ./caber { Body, Peg }
 import ./evidence { Evidence }
@@ -18,14 +18,15 @@ pub live results = @progress.results
 // These stay the same while the twin is loaded, so the searches aren't run again for each pound.
 live order = @progress.order
 live dealt = Deal(@level, @log_number, @order)
-live timed = @round.timed
+live timed = @shown_round.timed
 pub live allowed = @dealt.puzzle.clue.loadings()
 live evidence = Evidence(@dealt.puzzle, @timed)
 
 // The round holds the hidden plugs, so the views get it only once it has been tossed.
 live round = @progress.resume(@dealt.puzzle)
 pub live tossed_round = if @round.is_tossed { some(@round) } else { none }
-pub live sight = Sight(@round, @evidence)
+live shown_round = @round.awaiting(@awaited_peg)
+pub live sight = Sight(@shown_round, @evidence)
 pub live twin_body = caber.body_of(@round.twin)
 
 // The rig needs this to swing the log, and package.stet keeps it from every other view.
@@ -37,7 +38,16 @@ pub var pointed_slot: Slot? = none
 
 pub fn point_at(slot: Slot?) { @pointed_slot = slot }
 
-pub fn record_time(peg: Peg) { play(:record_time(peg)) }
+// A peg is saved as soon as the log is hung from it, but this tab doesn't show its time while the
+// player is watching it being timed for the first time.
+var awaited_peg: Peg? = none
+
+pub fn hang_from(peg: Peg) {
+  @awaited_peg = if @sight.has_timed(peg) { none } else { peg }
+  play(:record_time(peg))
+}
+
+pub fn stop_waiting() { @awaited_peg = none }
 
 pub fn set_plug(slot: Slot, pounds: Pounds) { play(:set_plug(slot, pounds)) }
 

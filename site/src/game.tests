@@ -1,5 +1,5 @@
 import test_tabs { BrowserTab, css, open_tab, wait }
-import ./helpers { save_text, time_from, toss_on_a_guess }
+import ./helpers { log_times, save_text, time_from, toss_on_a_guess }
 import ./season { Progress }
 
 with test_tabs
@@ -48,7 +48,7 @@ test "a win leads up a level, and each level keeps its own log and score" {
   expect tab.is_visible("They turned as one!")
 }
 
-test "changing level in the middle of a timing notes it on neither log" {
+test "changing level in the middle of a timing notes it on its own log alone" {
   tab = open_tab("/")
   tab.click("Hang from peg A")
   wait(4s)
@@ -56,8 +56,7 @@ test "changing level in the middle of a timing notes it on neither log" {
   wait(6s)
   expect tab.count(css(".peg-chip")) == 0
   tab.click("Novice")
-  wait(6s)
-  expect tab.count(css(".peg-chip")) == 0
+  expect log_times(tab) == ["A", "10.698 s"]
 }
 
 test "two tabs that time and load at once share one round, and one toss" {
@@ -66,7 +65,7 @@ test "two tabs that time and load at once share one round, and one toss" {
   other.click("Hang from peg D")
   other.type("Slot 4", "9")
   wait(6s)
-  expect one.texts(css(".peg-chip")) == ["D", "A"] and one.value("Slot 4") == "9"
+  expect one.texts(css(".peg-chip")) == ["A", "D"] and one.value("Slot 4") == "9"
   toss_on_a_guess(one)
   wait(9s)
   expect other.is_visible("They parted ways.")

@@ -14,6 +14,9 @@ pub fn time_from(tab: BrowserTab, letter: Str) {
   wait(6s)
 }
 
+// Each peg in the notebook, followed by the log's time from it.
+pub fn log_times(tab: BrowserTab) -> List<Text> { tab.texts(css(".notebook td:nth-child(-n + 2)")) }
+
 pub fn attribute(tab: BrowserTab, selector: Str, name: Str) -> Text {
   tab.attribute(css(selector), name) else panic("{selector} has no {name}")
 }

@@ -1,6 +1,6 @@
 // The order of the logs as a player meets it, and saves from before there was one.
 import test_tabs { BrowserTab, css, open_blank_tab }
-import ./helpers { save_text, time_from, toss_on_a_guess }
+import ./helpers { log_times, save_text, time_from, toss_on_a_guess }
 import ./puzzle { Level }
 import ./season { Progress }
 
@@ -27,8 +27,6 @@ fn win(tab: BrowserTab, level: Level, number: Int) {
   tab.click("Skip to the result")
   expect tab.is_visible("They turned as one!")
 }
-
-fn log_times(tab: BrowserTab) -> List<Text> { tab.texts(css(".notebook td:nth-child(-n + 2)")) }
 
 test "a new player gets the new order" {
   set_time_limit(120s)

@@ -3,7 +3,7 @@ import ./caber { Peg }
 import ./loading { Loading, Pounds, Slot, slot_count }
 import ./puzzle { Puzzle }
 
-// `timed` has the pegs that the log has been timed from, in the order that they were used.
+// `timed` has the pegs that the log has been hung from, in the order that they were first used.
 pub type Round {
   pub readonly puzzle: Puzzle,
   pub readonly twin: Loading = loading.bare(),
@@ -39,6 +39,18 @@ pub fn Round.record_time(edit self, peg: Peg) {
   }
 
   if not @is_tossed and not @timed.has(peg) { @timed.push(peg) }
+}
+
+// The round as it looks to someone who is waiting for a peg's stopwatch to stop.
+pub fn Round.awaiting(self, awaited: Peg?) -> Round {
+  claim identical(result, Round { ..self, timed: result.timed })
+  claim every peg in Peg.all {
+    result.timed.has(peg) == (@timed.has(peg) and awaited != peg)
+  }
+
+  claim if awaited is none { result.timed == @timed }
+
+  Round { ..self, timed: @timed.filter(peg => awaited != peg) }
 }
 
 pub fn Round.ask_for_hint(edit self) {

@@ -16,21 +16,21 @@ pub view SwingPanel() {
 
   fn move_to(peg: Peg?) {
     @rig.move_to(peg, game.original_body(), game.twin_body)
+    if peg is some(hung) { game.hang_from(hung) } else { game.stop_waiting() }
     @is_still = frames.wants_stillness()
     if @is_still { advance(longest_timing) }
   }
 
   fn advance(seconds: F64) {
     @rig.advance(seconds)
-    peg = @rig.peg else return
-    if @rig.has_timed(game.original_body()) and not game.sight.has_timed(peg) {
-      game.record_time(peg)
-    }
+    if @rig.has_timed(game.original_body()) { game.stop_waiting() }
   }
 
   task swing {
     run while @rig.is_moving() and not @is_still
 
+    // This also stops when the rig goes, for a toss or another log.
+    on_exit(() => game.stop_waiting())
     await frames.animate(seconds => advance(seconds))
   }
 
