@@ -179,14 +179,23 @@ pub fn Flight.pose_at(self, frame: Size) -> Pose { @poses[min(frame, @poses.size
 // How far apart two logs' tips are, in inches.
 fn gap(one: Pose, other: Pose) -> F64 { (one.x - other.x).hypot(one.y - other.y) }
 
-// The furthest apart that two logs' tips ever are.
-pub fn widest_gap(one: Flight, other: Flight) -> F64 {
-  var widest = 0.0
+fn gap_at(one: Flight, other: Flight, frame: Size) -> F64 {
+  gap(one.pose_at(frame), other.pose_at(frame))
+}
+
+// The first frame in which two logs' tips are at their furthest apart.
+pub fn widest_frame(one: Flight, other: Flight) -> Size {
+  var widest: Size = 0
   for frame in 0..max(one.poses.size, other.poses.size) {
-    widest = max(widest, gap(one.pose_at(frame), other.pose_at(frame)))
+    if gap_at(one, other, frame) > gap_at(one, other, widest) { widest = frame }
   }
 
   widest
+}
+
+// The furthest apart that two logs' tips ever are.
+pub fn widest_gap(one: Flight, other: Flight) -> F64 {
+  gap_at(one, other, widest_frame(one, other))
 }
 
 // Two logs have parted ways for all to see once their tips are this many inches apart.

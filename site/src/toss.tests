@@ -97,3 +97,11 @@ test "the widest gap counts the frames after one log has come to rest" {
 
   expect widest_gap(still, moving) == 5.0 and widest_gap(moving, moving) == 0.0
 }
+
+test "of the frames that tie for the widest gap, the first is taken" (heights: List<u8>) {
+  ys = [0] + heights.map(height => Int(height) % 4)
+  still = Flight { poses: [Pose { x: 0.0, y: 0.0, angle: 0.0 }], ending: :turned }
+  moving = Flight { poses: ys.map(y => Pose { x: 0.0, y: F64(y), angle: 0.0 }), ending: :turned }
+  first = ys.find_where(y => y == ys.max())
+  expect widest_frame(still, moving) == first and widest_frame(moving, still) == first
+}

@@ -90,8 +90,10 @@ pub fn parting(twin: Ending, gap_inches: F64) -> Text {
     :overspun => "The log went over, but your twin spun too far and landed on its tip"
   }
 
-  "{fate}. Their tips were as much as {(gap_inches / 12.0).to_fixed(0)} feet apart."
+  "{fate}. Their tips were as much as {feet(gap_inches)} apart."
 }
+
+pub fn feet(inches: F64) -> Text { "{(inches / 12.0).to_fixed(0)} feet" }
 
 pub fn score(results: [Bool]) -> Text {
   wins = results.count(is_won => is_won)

@@ -47,6 +47,7 @@ pub view Finale(round: Round) {
       twin={@twin}
       frame={@frame}
       is_cheering={@is_over and round.is_won()}
+      shows_parting={@is_over and not round.is_won()}
     />
     <section class="panel result" id="result" tabindex="-1" aria-label="Result" aria-live="polite">
       if @is_over {
