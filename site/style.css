@@ -79,6 +79,7 @@ html, body { background: var(--paper) }
 
 .brief { grid-area: brief; display: flex; flex-wrap: wrap; align-items: baseline; justify-content: space-between; gap: 0 1rem }
 .clue { margin: 0; font: 1.1875rem var(--font-heading); outline: none }
+.brief .alert { margin: 0.25rem 0 0; padding-block: 0.125rem }
 .score { margin: 0; color: var(--muted-foreground) }
 
 .panel {

@@ -48,6 +48,11 @@ view Workshop() {
         <strong>"Log {game.log_number} has been doctored."</strong>
         " {words.clue_text(game.sight.clue)}"
       </p>
+      if game.is_save_unreadable {
+        <p class="alert warning" role="alert">
+          "Your saved game couldn't be read, so this is a new one."
+        </p>
+      }
       if not game.results.is_empty() { <p class="score">{words.score(game.results)}</p> }
     </div>
     <swing.SwingPanel/>

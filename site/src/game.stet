@@ -11,6 +11,10 @@ import ./sight { Sight }
 live saved = storage.slot("loaded-caber", Season())
 live progress = @saved.value.progress(@level)
 
+// The slot has a game of its own after a move, even one that couldn't be saved over the unread
+// text.
+pub live is_save_unreadable = @saved.is_unreadable and @saved.found is none
+
 pub live level = @saved.value.level
 pub live log_number = @progress.log_number()
 pub live results = @progress.results

@@ -1,4 +1,4 @@
-import test_tabs { BrowserTab, css, open_tab, wait }
+import test_tabs { BrowserTab, css, open_blank_tab, open_tab, role, wait }
 import ./helpers { log_times, save_text, time_from, toss_on_a_guess }
 import ./season { Progress }
 
@@ -189,6 +189,56 @@ test "a save that can't be read gives a new game" {
   tab.store(:local, "loaded-caber", text)
   tab.reload()
   expect tab.has_text(css(".clue"), "Log 1 ") and tab.count(css(".poured")) == 0
+  expect tab.texts(role(:alert)) == [apology]
+}
+
+const apology = "Your saved game couldn't be read, so this is a new one."
+
+fn open_unreadable_save() -> BrowserTab {
+  tab = open_blank_tab()
+  tab.store(:local, "loaded-caber", "oops")
+  tab.visit("/")
+  tab
+}
+
+test "the page says that a save can't be read until the next move, and keeps its text" {
+  tab = open_unreadable_save()
+  expect tab.texts(role(:alert)) == [apology] and tab.has_text(css(".clue"), "Log 1 ")
+  tab.click("How to play")
+  tab.click("Got it")
+  wait(60s)
+  tab.reload()
+  expect tab.is_visible(apology)
+  tab.click(each("Plug slot 1", "Hang from peg A", "Open"))
+  expect not tab.is_visible(apology)
+  tab.reload()
+  expect not tab.is_visible(apology) and tab.stored(:local, "loaded-caber.unread") == "oops"
+}
+
+test "a move ends the message even if it can't be saved" {
+  tab = open_unreadable_save()
+  tab.set_storage_full(true)
+  tab.type("Slot 1", "1")
+  expect not tab.is_visible(apology) and tab.value("Slot 1") == "1"
+  expect tab.stored(:local, "loaded-caber") == "oops"
+}
+
+test "if the save is spoiled while the page is open, the game goes on and isn't called new" {
+  tab = open_tab("/")
+  tab.type("Slot 1", "1")
+  tab.store(:local, "loaded-caber", "oops")
+  expect not tab.is_visible(apology)
+  tab.type("Slot 2", "2")
+  tab.reload()
+  expect tab.count(css(".poured")) == 3 and tab.stored(:local, "loaded-caber.unread") == "oops"
+}
+
+test "a first visit and a readable save get no such message" {
+  tab = open_tab("/")
+  expect not tab.is_visible(apology)
+  tab.type("Slot 1", "1")
+  tab.reload()
+  expect not tab.is_visible(apology)
 }
 
 test "the game can be played when nothing can be saved" {

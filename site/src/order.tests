@@ -61,6 +61,7 @@ test "an old save keeps its scores and each level's log, and then joins the new 
   tab = open_save(old_save)
   expect tab.has_text(css(".clue"), "Log 8 ") and tab.value("Slot 2") == "6"
   expect tab.texts(css(".score")) == ["6 of 7 solved, and 4 in a row"]
+  expect tab.count(css(".alert")) == 0
   expect tab.texts(css(".hint")) == ["Hint: slot 2 has a plug"]
   expect log_times(tab) == ["A", "10.545 s", "D", "9.978 s"]
   tab.type("Slot 4", "7")
