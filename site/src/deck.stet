@@ -37,10 +37,23 @@ pub data Card { clue: Clue, place: Int }
 pub fn Card.loading(self) -> Loading { @clue.loadings()[@place] }
 
 fn fair_cards(level: Level) -> List<Card> {
+  claim every card in result { level.clues().has(card.clue) }
+  claim result.all_distinct(card => card)
+
   var cards = List<Card>()
-  for clue in level.clues() {
+  clues = level.clues()
+  for done, clue in clues {
+    invariant every card in cards { clues[..done].has(card.clue) }
+    invariant cards.all_distinct(card => card)
+
     bits = fair_bits.get(name_of(clue)) else panic("every clue is listed")
     for place in 0..bits.size * 8 {
+      invariant every card in cards {
+        clues[..done].has(card.clue) or (card.clue == clue and card.place < place)
+      }
+
+      invariant cards.all_distinct(card => card)
+
       if (bits[place / 8] >> (place % 8)) & 1 == 1 { cards.push(Card { clue, place }) }
     }
   }
@@ -58,6 +71,9 @@ table first_card(level: Level) -> Card {
 
 // A change to this order would swap logs in the middle of play.
 fn shuffled(level: Level) -> List<Card> {
+  claim is_permutation(result, fair_cards(level)) and not result.is_empty()
+  claim result.all_distinct(card => card)
+
   var cards = fair_cards(level), rng = random.stream(0, Int(level))
   rng.shuffle(edit cards)
   first = cards.find(first_card(level)) else panic("a level's first log is fair")
@@ -67,6 +83,18 @@ fn shuffled(level: Level) -> List<Card> {
 
 // Logs are numbered from 1, and after the last card the deck starts over.
 pub fn card(level: Level, number: Int) -> Card {
+  claim fair_cards(level).has(result) and level.clues().has(result.clue)
+
   cards = shuffled(level)
   cards[(number - 1).floor_mod(cards.size)]
+}
+
+pub spec fn size(level: Level) -> Int { fair_cards(level).size }
+
+pub proof fn cards_come_round(level: Level, one: Int, other: Int) {
+  claim if card(level, one) returns first {
+    if card(level, other) returns second {
+      (first == second) == ((one - other).floor_mod(size(level)) == 0)
+    }
+  }
 }

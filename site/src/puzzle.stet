@@ -26,6 +26,13 @@ pub Level is Json
 pub fn Level.next(self) -> Level? { Level.all.get(Int(self) + 1) }
 
 pub fn Level.clues(self) -> List<Clue> {
+  claim every clue in result {
+    clue.plugs == @plugs
+      and if clue.lead is some(lead) { @totals.has(lead) } else { @totals.is_empty() }
+  }
+
+  claim result.all_distinct(clue => clue)
+
   if @totals.is_empty() { return [Clue { plugs: @plugs }] }
   @totals.map(lead => Clue { plugs: @plugs, lead })
 }
@@ -120,6 +127,9 @@ pub fn deal(level: Level, number: Int, order: Order) -> Puzzle {
 }
 
 fn take_from_deck(level: Level, number: Int) -> Puzzle {
+  claim result.clue == deck.card(level, number).clue
+  claim result.hidden == deck.card(level, number).loading()
+
   card = deck.card(level, number)
   first_fair(card.clue, [card.loading()]) else panic("only fair logs are listed")
 }
@@ -130,6 +140,17 @@ fn draw_at_random(level: Level, number: Int) -> Puzzle {
   var proposals = clue.loadings()
   rng.shuffle(edit proposals)
   first_fair(clue, proposals) else panic("every level's clues allow a fair loading")
+}
+
+// No log comes round again until every other in its level's deck has been dealt, and then it does.
+pub proof fn no_log_repeats_early(level: Level, one: Int, other: Int) {
+  claim if deal(level, one, :new_order) returns first {
+    if deal(level, other, :new_order) returns second {
+      (first.hidden == second.hidden) == ((one - other).floor_mod(deck.size(level)) == 0)
+    }
+  }
+
+  deck.cards_come_round(level, one, other)
 }
 
 // A log with its place in its level, so that nothing can be played or scored against the wrong one.

@@ -185,6 +185,11 @@ fn gap_at(one: Flight, other: Flight, frame: Size) -> F64 {
 
 // The first frame in which two logs' tips are at their furthest apart.
 pub fn widest_frame(one: Flight, other: Flight) -> Size {
+  claim every frame in 0..max(one.poses.size, other.poses.size) {
+    not (gap_at(one, other, frame) > gap_at(one, other, result))
+      and (frame >= result or not (gap_at(one, other, frame) >= gap_at(one, other, result)))
+  }
+
   var widest: Size = 0
   for frame in 0..max(one.poses.size, other.poses.size) {
     if gap_at(one, other, frame) > gap_at(one, other, widest) { widest = frame }
