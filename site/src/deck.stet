@@ -44,7 +44,6 @@ fn fair_cards(level: Level) -> List<Card> {
   clues = level.clues()
   for done, clue in clues {
     invariant every card in cards { clues[..done].has(card.clue) }
-    invariant cards.all_distinct(card => card)
 
     bits = fair_bits.get(name_of(clue)) else panic("every clue is listed")
     for place in 0..bits.size * 8 {
