@@ -56,6 +56,21 @@ test "a level starts over once every fair log has been dealt" {
   expect tab.texts(css("figcaption"))[0] == "The log: {plugs}"
 }
 
+// A built program made the list, so a browser whose sums differed would refuse these two first.
+test "a browser deals the listed logs that are fair by the least" {
+  set_time_limit(120s)
+  (level, number, plugs) = each(
+    (Level.open, 1121, "3 lb in slot 2, 8 lb in slot 9"),
+    (Level.champion, 13_180, "7 lb in slot 6, 8 lb in slot 7, 5 lb in slot 8"),
+  )
+
+  progress = Progress { results: List.filled(number - 1, true), order: :new_order }
+  tab = open_save(save_text(level, progress))
+  expect not tab.overflows_horizontally(css("html"))  // This needs Chromium.
+  win(tab, level, number)
+  expect tab.texts(css("figcaption"))[0] == "The log: {plugs}"
+}
+
 test "an old save keeps its scores and each level's log, and then joins the new order" {
   set_time_limit(120s)
   tab = open_save(old_save)
