@@ -19,7 +19,7 @@ test "the bench shows the lead that's poured, and counts it against the clue" {
   tab.type("Slot 3", "6")
   expect tab.texts(css(".tally.success")) == ["1 of 1 plug"]
   tab.click("Plug slot 9")
-  expect tab.texts(css(".tally.danger")) == ["2 of 1 plug"]
+  expect tab.texts(css(".tally.danger")) == ["2 plugs, needs 1"]
   expect tab.texts(css(".hole")) == ["+", "+", "6 lb", "+", "+", "+", "+", "+", "1 lb"]
   expect tab.count(css(".poured")) == 7
   tab.click("Unplug slot 3")

@@ -12,6 +12,10 @@ expect seconds(10_045) == "10.045 s" and seconds(0) == "0.000 s"
 
 pub fn plugs(count: Int) -> Text { count.with_noun("plug", "plugs") }
 
+pub fn plug_tally(has: Int, wants: Int) -> Text {
+  if has > wants { "{plugs(has)}, needs {wants}" } else { "{has} of {plugs(wants)}" }
+}
+
 pub fn clue_text(clue: Clue) -> Text {
   match (clue.plugs, clue.lead) {
     (_, some(lead)) => "It hides {plugs(clue.plugs)} of lead, weighing {lead} lb in all."

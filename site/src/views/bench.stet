@@ -15,7 +15,7 @@ pub view BenchPanel() {
     <header>
       <h2 id="bench-title"><b>"2"</b>"Load the twin"</h2>
       <div class="row">
-        <Tally has={@plugs} wants={@clue.plugs} label="{@plugs} of {words.plugs(@clue.plugs)}"/>
+        <Tally has={@plugs} wants={@clue.plugs} label={words.plug_tally(@plugs, @clue.plugs)}/>
         if @clue.lead is some(wanted) {
           <Tally has={@lead} wants={wanted} label="{@lead} of {wanted} lb"/>
         }
