@@ -4,31 +4,49 @@ import ./loading { Loading, Pounds, Slot, slot_count }
 import ./puzzle { Puzzle }
 
 // `timed` has the pegs that the log has been hung from, in the order that they were first used.
+// `drilled` is in order too, and `hint` is the slot that the hint named, once it's been given.
 pub type Round {
   pub readonly puzzle: Puzzle,
   pub readonly twin: Loading = loading.bare(),
   pub readonly timed: List<Peg> = [],
-  pub readonly is_hinted: Bool = false,
+  pub readonly drilled: List<Slot> = [],
+  pub readonly hint: Slot? = none,
   pub readonly is_tossed: Bool = false,
 }
   // A twin that the clue rules out might tumble just like the log, and so prove a wrong answer.
   claim if @is_tossed { @puzzle.clue.allows(@twin) }
   claim @timed.all_distinct(peg => peg)
+  claim @drilled.all_distinct(slot => slot)
+  claim every slot in @drilled { @twin[slot] == @puzzle.hidden[slot] }
+  claim if @hint is some(slot) { @puzzle.hidden[slot] > 0 }
   // These bind every move, including one that's added later.
   claim every method { identical(@puzzle, old @puzzle) }
   claim every method {
     if old @is_tossed { identical(self, old self) }
   }
+  claim every method { @remembers(old self) }
 
 pub fn Round.new(puzzle: Puzzle) -> Round { Round { puzzle } }
 
+// No timing or drilling has been lost, and nor has the hint been lost or changed.
+pub spec fn Round.remembers(self, earlier: Round) -> Bool {
+  (earlier.hint is none or @hint == earlier.hint)
+    and every peg in earlier.timed { @timed.has(peg) }
+    and every slot in earlier.drilled { @drilled.has(slot) }
+}
+
 // Puts a plug in one of the twin's slots, in place of whatever was there. 0 empties the slot.
 pub fn Round.set_plug(edit self, slot: Slot, pounds: Pounds) {
-  claim if old @is_tossed { identical(self, old self) } else { @twin[slot] == pounds }
+  claim if old @is_tossed or old @drilled.has(slot) {
+    identical(self, old self)
+  } else {
+    @twin[slot] == pounds
+  }
+
   claim every other in 0..slot_count { other == slot or @twin[other] == old @twin[other] }
   claim identical(self, Round { ..old self, twin: @twin })
 
-  if not @is_tossed { @twin[slot] = pounds }
+  if not @is_tossed and not @drilled.has(slot) { @twin[slot] = pounds }
 }
 
 pub fn Round.record_time(edit self, peg: Peg) {
@@ -39,6 +57,21 @@ pub fn Round.record_time(edit self, peg: Peg) {
   }
 
   if not @is_tossed and not @timed.has(peg) { @timed.push(peg) }
+}
+
+// Finds what's in one of the log's slots, and gives the twin the same for good.
+pub fn Round.drill(edit self, slot: Slot) {
+  claim if old @is_tossed or old @drilled.has(slot) {
+    identical(self, old self)
+  } else {
+    identical(self, Round { ..old self, twin: @twin, drilled: old @drilled + [slot] })
+  }
+
+  claim every other in 0..slot_count { other == slot or @twin[other] == old @twin[other] }
+
+  if @is_tossed or @drilled.has(slot) { return }
+  @twin[slot] = @puzzle.hidden[slot]
+  @drilled.push(slot)
 }
 
 // The round as it looks to someone who is waiting for a peg's stopwatch to stop.
@@ -53,21 +86,41 @@ pub fn Round.awaiting(self, awaited: Peg?) -> Round {
   Round { ..self, timed: @timed.filter(peg => awaited != peg) }
 }
 
-pub fn Round.ask_for_hint(edit self) {
-  claim identical(self, Round { ..old self, is_hinted: old @is_hinted or not @is_tossed })
-
-  if not @is_tossed { @is_hinted = true }
-}
-
-// The hint, once it has been asked for, is a slot that has a plug in it: the nearest to the tip.
-pub fn Round.hint(self) -> Slot? {
-  claim (result is not none) == (@is_hinted and @puzzle.clue.plugs > 0)
-  claim if result is some(slot) {
-    @puzzle.hidden[slot] > 0 and every nearer in 0..slot { @puzzle.hidden[nearer] == 0 }
+// The plug that's nearest the tip, of those that haven't been drilled.
+pub fn Round.undrilled_plug(self) -> Slot? {
+  claim if result is some(slot) { @puzzle.hidden[slot] > 0 and not @drilled.has(slot) }
+  claim every slot: Slot {
+    if @puzzle.hidden[slot] > 0 and not @drilled.has(slot) {
+      result is some(found) and found <= slot
+    }
   }
 
-  if not @is_hinted { return none }
-  try @puzzle.hidden.find_where(pounds => pounds > 0)
+  for slot in 0..slot_count {
+    if @puzzle.hidden[slot] > 0 and not @drilled.has(slot) { return slot }
+  }
+
+  none
+}
+
+pub fn Round.ask_for_hint(edit self) {
+  claim if old @is_tossed or old @hint is not none {
+    identical(self, old self)
+  } else {
+    identical(self, Round { ..old self, hint: old @undrilled_plug() })
+  }
+
+  if @undrilled_plug() is some(slot) { @give_hint(slot) }
+}
+
+// A round gets one hint, and it has to be true.
+pub fn Round.give_hint(edit self, slot: Slot) {
+  claim if old @is_tossed or old @hint is not none or @puzzle.hidden[slot] == 0 {
+    identical(self, old self)
+  } else {
+    identical(self, Round { ..old self, hint: slot })
+  }
+
+  if not @is_tossed and @hint is none and @puzzle.hidden[slot] > 0 { @hint = slot }
 }
 
 pub fn Round.can_toss(self) -> Bool { not @is_tossed and @puzzle.clue.allows(@twin) }

@@ -10,6 +10,7 @@ pub type Move =
   | set_plug(Slot, Pounds)
   | empty_twin
   | record_time(Peg)
+  | drill(Slot)
   | ask_for_hint
   | toss(twin: Loading)
   | next_log
@@ -27,20 +28,18 @@ pub fn Season.progress(self, level: Level) -> Progress {
   @levels.get(level) else Progress { order: :new_order }
 }
 
-// In each level, a log that hasn't been tossed stays the current one, keeps its timings and its
-// hint, and isn't scored. One that has been tossed stays just as it is, or else is scored once and
-// truly, and the next starts afresh in the new order.
+// In each level, a log that hasn't been tossed stays the current one, keeps its timings, its
+// drillings and its hint, and isn't scored. One that has been tossed stays just as it is, or else
+// is scored once and truly, and the next starts afresh in the new order.
 pub spec fn Season.may_follow(self, earlier: Season) -> Bool {
   every level in Level.all {
     (was, now) = (earlier.progress(level), @progress(level))
     dealt = puzzle.deal(level, was.results.size + 1, was.order)
-    if was.is_tossed and dealt.clue.allows(was.twin) {
-      now == was or (now.results == was.results + [was.twin == dealt.hidden] and now.is_fresh())
+    round = was.resume(dealt)
+    if round.is_tossed {
+      now == was or (now.results == was.results + [round.twin == dealt.hidden] and now.is_fresh())
     } else {
-      now.results == was.results
-        and now.order == was.order
-        and (now.is_hinted or not was.is_hinted)
-        and every peg in Peg.all { now.timed.has(peg) or not was.timed.has(peg) }
+      now.results == was.results and now.order == was.order and now.resume(dealt).remembers(round)
     }
   }
 }
@@ -78,6 +77,9 @@ pub data Progress {
   is_tossed: Bool = false,
   // A save that doesn't say was written before there was a new order.
   order: Order = :old_order,
+  drilled: List<Slot> = [],
+  // A hinted save that doesn't name the slot was written before there was drilling.
+  hint: Slot? = none,
 }
 
 pub Progress is Json
@@ -87,22 +89,42 @@ pub fn Progress.log_number(self) -> Int { @results.size + 1 }
 spec fn Progress.is_fresh(self) -> Bool {
   @twin.all(pounds => pounds == 0)
     and @timed.is_empty()
+    and @drilled.is_empty()
     and not @is_hinted
+    and @hint is none
     and not @is_tossed
     and @order == :new_order
 }
 
 // This makes the saved moves again, so a save that has been edited can't break a round's rules.
 pub fn Progress.resume(self, puzzle: Puzzle) -> Round {
-  claim identical(result.puzzle, puzzle) and result.twin == @twin and result.is_hinted == @is_hinted
-  claim result.is_tossed == (@is_tossed and puzzle.clue.allows(@twin))
+  claim identical(result.puzzle, puzzle)
+  claim every slot: Slot {
+    result.twin[slot] == if @drilled.has(slot) { puzzle.hidden[slot] } else { @twin[slot] }
+  }
+
+  claim result.is_tossed == (@is_tossed and puzzle.clue.allows(result.twin))
   claim every peg in Peg.all { result.timed.has(peg) == @timed.has(peg) }
   claim if @timed.all_distinct(peg => peg) { result.timed == @timed }
+  claim every slot: Slot { result.drilled.has(slot) == @drilled.has(slot) }
+  claim if @drilled.all_distinct(slot => slot) { result.drilled == @drilled }
+  claim if not @is_hinted {
+    result.hint is none
+  } else if @hint is some(slot) and puzzle.hidden[slot] > 0 {
+    result.hint == slot
+  } else {
+    result.hint == Round(puzzle).undrilled_plug()
+  }
 
   var round = Round(puzzle)
   for slot, pounds in @twin { round.set_plug(slot, pounds) }
   for peg in @timed { round.record_time(peg) }
-  if @is_hinted { round.ask_for_hint() }
+  if @is_hinted {
+    if @hint is some(slot) { round.give_hint(slot) }
+    round.ask_for_hint()  // This does nothing if the save has named the slot.
+  }
+
+  for slot in @drilled { round.drill(slot) }
   if @is_tossed { round.toss() }
   round
 }
@@ -112,7 +134,9 @@ fn Progress.keeping(self, round: Round) -> Progress {
     ..self,
     twin: round.twin,
     timed: round.timed,
-    is_hinted: round.is_hinted,
+    drilled: round.drilled,
+    is_hinted: round.hint is not none,
+    hint: round.hint,
     is_tossed: round.is_tossed,
   }
 }
@@ -122,39 +146,60 @@ pub proof fn a_kept_round_resumes(progress: Progress, round: Round) {
   claim identical(progress.keeping(round).resume(round.puzzle), round)
 }
 
+// What each move does to a round that hasn't been tossed.
+spec fn leads_to(move: Move, was: Round, now: Round) -> Bool {
+  now.is_tossed == (move == :toss(was.twin) and was.puzzle.clue.allows(was.twin))
+    and now.hint
+      == (if move is :ask_for_hint and was.hint is none { was.undrilled_plug() } else { was.hint })
+    and match move {
+      :record_time(peg) if not was.timed.has(peg) => now.timed == was.timed + [peg]
+      else => now.timed == was.timed
+    }
+    and match move {
+      :drill(slot) if not was.timed.is_empty() and not was.drilled.has(slot) =>
+        now.drilled == was.drilled + [slot]
+      else => now.drilled == was.drilled
+    }
+    and every slot: Slot {
+      now.twin[slot] == match move {
+        _ if now.drilled.has(slot) => was.puzzle.hidden[slot]
+        :set_plug(chosen, pounds) if chosen == slot => pounds
+        :empty_twin => 0
+        else => was.twin[slot]
+      }
+    }
+}
+
 // The only way on to the next log is to toss this one.
 fn Progress.after(self, move: Move, puzzle: Puzzle) -> Progress {
-  spec was_tossed = @is_tossed and puzzle.clue.allows(@twin)
-  claim if was_tossed and move is :next_log {
-    result.results == @results + [@twin == puzzle.hidden] and result.is_fresh()
+  spec was = @resume(puzzle)
+  claim if was.is_tossed and move is :next_log {
+    result.results == @results + [was.twin == puzzle.hidden] and result.is_fresh()
   }
 
-  claim if was_tossed and move is not :next_log { result == self }
-  claim if not was_tossed {
+  claim if was.is_tossed and move is not :next_log { result == self }
+  claim if not was.is_tossed {
     result.results == @results
       and result.order == @order
-      and result.twin == match move {
-        :set_plug(slot, pounds) => @twin.with_item_at(slot, pounds)
-        :empty_twin => loading.bare()
-        else => @twin
-      }
-      and result.is_hinted == (@is_hinted or move is :ask_for_hint)
-      and result.is_tossed == (move == :toss(@twin) and puzzle.clue.allows(@twin))
-      and every peg in Peg.all {
-        result.timed.has(peg) == (@timed.has(peg) or move == :record_time(peg))
-      }
+      and leads_to(move, was, result.resume(puzzle))
   }
 
   var round = @resume(puzzle)
   if round.is_tossed {
     if move is not :next_log { return self }
-    return Progress { results: @results + [round.is_won()], order: :new_order }
+    return Progress {
+      results: @results + [round.is_won()],
+      order: :new_order,
+      drilled: [],
+      hint: none,
+    }
   }
 
   match move {
     :set_plug(slot, pounds) => round.set_plug(slot, pounds)
     :empty_twin => for slot in 0..slot_count { round.set_plug(slot, 0) }
     :record_time(peg) => round.record_time(peg)
+    :drill(slot) => if not round.timed.is_empty() { round.drill(slot) }
     :ask_for_hint => round.ask_for_hint()
     :toss(twin) => if twin == round.twin { round.toss() }
     :next_log | :choose_level(_) => {}

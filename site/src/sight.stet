@@ -29,7 +29,7 @@ pub fn Sight.new(round: Round, evidence: Evidence) -> Sight {
     timing.time == caber.time(round.puzzle.hidden, timing.peg)
   }
 
-  claim result.hint == round.hint()
+  claim result.hint == round.hint
   claim result.suspects == evidence.suspects.size and result.located == evidence.located()
   claim identical(result.advice, evidence.advice(round.twin))
   claim result.can_toss == (not round.is_tossed and round.puzzle.clue.allows(round.twin))
@@ -38,7 +38,7 @@ pub fn Sight.new(round: Round, evidence: Evidence) -> Sight {
     clue: round.puzzle.clue,
     twin: round.twin,
     timings: round.timed.map(peg => Timing { peg, time: caber.time(round.puzzle.hidden, peg) }),
-    hint: round.hint(),
+    hint: round.hint,
     suspects: evidence.suspects.size,
     located: evidence.located(),
     advice: evidence.advice(round.twin),
@@ -52,7 +52,7 @@ pub fn Sight.has_timed(self, peg: Peg) -> Bool { @timings.any(timing => timing.p
 pub proof fn the_plugs_stay_hidden(one: Round, other: Round, of_one: Evidence, of_other: Evidence) {
   require of_one.is_about(one.puzzle, one.timed), of_other.is_about(other.puzzle, other.timed)
   require not one.is_tossed, not other.is_tossed
-  require one.puzzle.clue == other.puzzle.clue, one.twin == other.twin, one.hint() == other.hint()
+  require one.puzzle.clue == other.puzzle.clue, one.twin == other.twin, one.hint == other.hint
   require one.timed == other.timed
   require every peg in one.timed {
     caber.time(one.puzzle.hidden, peg) == caber.time(other.puzzle.hidden, peg)
