@@ -1,26 +1,35 @@
-// What the clue and the times so far say about a log, and what the player might do next.
+// What the clue, the times and the drillings say about a log, and what the player might do next.
 import ./caber { Peg }
-import ./loading { Loading }
+import ./loading { Loading, Slot }
 import ./puzzle { Puzzle }
 
-// The suspects are the loadings that neither the clue nor the times have ruled out.
-pub type Evidence { puzzle: Puzzle, timed: List<Peg>, pub readonly suspects: List<Loading> }
+// The suspects are the loadings that the clue, the times and the drillings all allow.
+pub type Evidence {
+  puzzle: Puzzle,
+  timed: List<Peg>,
+  drilled: List<Slot>,
+  pub readonly suspects: List<Loading>,
+}
   claim every guess: Loading {
-    @suspects.has(guess) == (@puzzle.clue.allows(guess) and keeps_time(@puzzle, @timed, guess))
+    @suspects.has(guess)
+      == (@puzzle.clue.allows(guess)
+        and keeps_time(@puzzle, @timed, guess)
+        and matches_drillings(@puzzle, @drilled, guess))
   }
   // The evidence never rules out the truth.
   claim @suspects.has(@puzzle.hidden)
   claim @suspects.all_distinct(guess => guess)
 
-pub fn Evidence.new(puzzle: Puzzle, timed: List<Peg>) -> Evidence {
-  claim result.is_about(puzzle, timed)
+pub fn Evidence.new(puzzle: Puzzle, timed: List<Peg>, drilled: List<Slot>) -> Evidence {
+  claim result.is_about(puzzle, timed, drilled)
 
-  suspects = puzzle.clue.loadings().filter(guess => keeps_time(puzzle, timed, guess))
-  Evidence { puzzle, timed, suspects }
+  suspects = puzzle.clue.loadings()
+    .filter(guess => matches_drillings(puzzle, drilled, guess) and keeps_time(puzzle, timed, guess))
+  Evidence { puzzle, timed, drilled, suspects }
 }
 
-pub spec fn Evidence.is_about(self, puzzle: Puzzle, timed: [Peg]) -> Bool {
-  identical(@puzzle, puzzle) and @timed == timed
+pub spec fn Evidence.is_about(self, puzzle: Puzzle, timed: [Peg], drilled: [Slot]) -> Bool {
+  identical(@puzzle, puzzle) and @timed == timed and @drilled == drilled
 }
 
 // Whether a loading swings in the log's own time from each of these pegs.
@@ -30,10 +39,21 @@ fn keeps_time(puzzle: Puzzle, timed: [Peg], guess: Loading) -> Bool {
   timed.all(peg => caber.time(guess, peg) == caber.time(puzzle.hidden, peg))
 }
 
-// The clue and the times leave nothing but the truth.
+// Whether a loading has the log's own pounds in each of these slots.
+fn matches_drillings(puzzle: Puzzle, drilled: [Slot], guess: Loading) -> Bool {
+  claim result == every slot in drilled { guess[slot] == puzzle.hidden[slot] }
+
+  drilled.all(slot => guess[slot] == puzzle.hidden[slot])
+}
+
+// The clue, the times and the drillings leave nothing but the truth.
 spec fn Evidence.is_conclusive(self) -> Bool {
   every guess: Loading {
-    if @puzzle.clue.allows(guess) and keeps_time(@puzzle, @timed, guess) { guess == @puzzle.hidden }
+    if @puzzle.clue.allows(guess)
+        and keeps_time(@puzzle, @timed, guess)
+        and matches_drillings(@puzzle, @drilled, guess) {
+      guess == @puzzle.hidden
+    }
   }
 }
 
@@ -55,6 +75,8 @@ pub type Advice =
   | toss_it
 
 pub fn Evidence.advice(self, twin: Loading) -> Advice {
+  require matches_drillings(@puzzle, @drilled, twin)
+
   // Nobody is told to spend their one toss on a wrong answer.
   claim if result is :toss_it { twin == @puzzle.hidden }
   claim (result is :toss_it) == (@timed.size >= 1 and @is_conclusive() and twin == @puzzle.hidden)
@@ -84,16 +106,22 @@ pub fn Evidence.advice(self, twin: Loading) -> Advice {
 // toss, and no twin is sent to look for another peg.
 pub proof fn six_pegs_settle_it(evidence: Evidence, twin: Loading) {
   require every peg in Peg.all { evidence.timed.has(peg) }
+  require matches_drillings(evidence.puzzle, evidence.drilled, twin)
   claim evidence.located() == evidence.puzzle.hidden
   claim evidence.advice(evidence.puzzle.hidden) is :toss_it
   claim evidence.advice(twin) is :toss_it | :steer(_, _) | :mind_the_clue
 }
 
-// The evidence says the same of any two logs that have the same clue and times.
-pub proof fn follows_from_the_times(one: Evidence, other: Evidence, twin: Loading) {
+// The evidence says the same of any two logs that have the same clue, times and drillings.
+pub proof fn follows_from_what_was_found(one: Evidence, other: Evidence, twin: Loading) {
   require one.puzzle.clue == other.puzzle.clue, one.timed == other.timed
   require every peg in one.timed {
     caber.time(one.puzzle.hidden, peg) == caber.time(other.puzzle.hidden, peg)
+  }
+
+  require one.drilled == other.drilled
+  require every slot in one.drilled {
+    one.puzzle.hidden[slot] == twin[slot] and other.puzzle.hidden[slot] == twin[slot]
   }
 
   claim one.suspects.size == other.suspects.size

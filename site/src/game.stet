@@ -23,8 +23,9 @@ pub live results = @progress.results
 live order = @progress.order
 live dealt = Deal(@level, @log_number, @order)
 live timed = @shown_round.timed
+live drilled = @round.drilled
 pub live allowed = @dealt.puzzle.clue.loadings()
-live evidence = Evidence(@dealt.puzzle, @timed)
+live evidence = Evidence(@dealt.puzzle, @timed, @drilled)
 
 // The round holds the hidden plugs, so the views get it only once it has been tossed.
 live round = @progress.resume(@dealt.puzzle)

@@ -35,20 +35,29 @@ pub fn lag(milliseconds: Int) -> Text {
   "{milliseconds.abs().with_commas()} ms {if milliseconds > 0 { "slow" } else { "fast" }}"
 }
 
-pub fn suspects(left: Int, allowed: Int, timings: Int) -> Text {
+pub fn suspects(left: Int, allowed: Int, timings: Int, drillings: Int) -> Text {
   all = allowed.with_commas()
-  if timings == 0 {
+  if timings == 0 and drillings == 0 {
     return "The clue allows {all} loadings. Each timing rules some out."
   }
 
-  if left == 1 {
-    return "Only 1 of the {all} allowed loadings fits the log's times."
+  facts = if drillings == 0 {
+    "times"
+  } else if timings == 0 {
+    "drillings"
+  } else {
+    "times and drillings"
   }
 
-  "{left.with_commas()} of the {all} allowed loadings fit the log's times. Try another peg."
+  if left == 1 {
+    return "Only 1 of the {all} allowed loadings fits the log's {facts}."
+  }
+
+  "{left.with_commas()} of the {all} allowed loadings fit the log's {facts}. Try another peg."
 }
 
-pub fn advice_text(advice: Advice) -> Text {
+pub fn advice_text(advice: Advice, drillings: Int) -> Text {
+  also = if drillings > 0 { "matches the drillings and " } else { "" }
   match advice {
     :time_a_peg => "Start by hanging the log from a peg. Its time will draw a curve on the chart."
     :time_another_peg => "Time it from another peg. The log is where the curves cross."
@@ -59,8 +68,8 @@ pub fn advice_text(advice: Advice) -> Text {
     }
     :mind_the_clue =>
       "Your twin keeps time, but its plugs don't fit the clue. Another loading does both."
-    :rule_out(others) => "Your twin keeps time so far, like {others.with_noun("other loading", "other loadings")}. Another peg could settle it."
-    :toss_it => "Your twin is the only allowed loading that keeps the log's time. Toss it!"
+    :rule_out(others) => "Your twin {also}keeps time so far, like {others.with_noun("other loading", "other loadings")}. Another peg could settle it."
+    :toss_it => "Your twin is the only allowed loading that {also}keeps the log's time. Toss it!"
   }
 }
 

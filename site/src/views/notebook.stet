@@ -30,7 +30,7 @@ pub view NotebookPanel() {
       <div aria-live="polite">
         if game.sight.hint is some(slot) {
           <span class="badge warning hint">"Hint: slot {slot + 1} has a plug"</span>
-        } else if game.sight.timings.size >= 2 {
+        } else if game.sight.offers_hint() {
           <button class="ghost small" on.click={game.ask_for_hint()}>
             <Icon name={icons.lightbulb}/>"Hint"
           </button>
@@ -55,7 +55,9 @@ pub view NotebookPanel() {
       }
     </data_table.Table>
     <p class="suspects">
-      {words.suspects(game.sight.suspects, game.allowed.size, game.sight.timings.size)}
+      {words.suspects(
+        game.sight.suspects, game.allowed.size, game.sight.timings.size, game.sight.findings.size,
+      )}
     </p>
   </section>
 }

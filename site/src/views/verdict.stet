@@ -6,9 +6,10 @@ import ../puzzle { Level }
 import ../words
 
 fn confirm_guess() -> Bool {
+  facts = if game.sight.findings.is_empty() { "times" } else { "times and drillings" }
   await dialog.confirm(
     "Toss it anyway?",
-    detail: "The times so far don't show that your twin is right, and this log gets only one toss.",
+    detail: "The {facts} so far don't show that your twin is right, and this log gets only one toss.",
     accept: "Toss anyway",
     decline: "Keep looking",
   )
@@ -33,7 +34,7 @@ pub view VerdictPanel() {
   <section class="panel verdict" aria-labelledby="verdict-title">
     <header><h2 id="verdict-title"><b>"3"</b>"Prove it"</h2></header>
     <p class="advice" class.certain={@advice is :toss_it} role="status">
-      {words.advice_text(@advice)}
+      {words.advice_text(@advice, game.sight.findings.size)}
     </p>
     <button
       class="primary"
