@@ -58,6 +58,8 @@ pub fn set_plug(slot: Slot, pounds: Pounds) { play(:set_plug(slot, pounds)) }
 
 pub fn empty_twin() { play(:empty_twin) }
 
+pub fn drill(slot: Slot) { play(:drill(slot)) }
+
 pub fn ask_for_hint() { play(:ask_for_hint) }
 
 pub fn toss() { play(:toss(@round.twin)) }

@@ -2,7 +2,7 @@
 //
 // The times that those tests expect were worked out separately, from the pendulum formula. The
 // first Novice log has 7 lb in slot 5, and the first Amateur log has 5 lb in slot 6 and 4 lb in
-// slot 7.
+// slot 7. The first Champion log has 7, 1 and 6 lb in slots 1, 5 and 9.
 import json
 import test_tabs { BrowserTab, css, open_blank_tab, wait }
 import ./loading { Loading }
@@ -12,6 +12,23 @@ import ./season { Progress }
 pub fn time_from(tab: BrowserTab, letter: Str) {
   tab.click("Hang from peg {letter}")
   wait(6s)
+}
+
+pub fn drill(tab: BrowserTab, slot_number: Int) {
+  tab.click("Drill slot {slot_number}")
+  tab.click("Drill it")
+}
+
+pub fn findings(tab: BrowserTab) -> List<Text> { tab.texts(css(".findings li")) }
+
+// Opens a level's first log, and times it from some pegs.
+pub fn open_timed(level: Str, letters: [Str]) -> BrowserTab {
+  tab = open_blank_tab()
+  tab.set_frame_rate(4)
+  tab.visit("/")
+  tab.click(level)
+  for letter in letters { time_from(tab, letter) }
+  tab
 }
 
 // Each peg in the notebook, followed by the log's time from it.

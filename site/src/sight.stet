@@ -59,6 +59,10 @@ pub fn Sight.new(round: Round, evidence: Evidence) -> Sight {
 
 pub fn Sight.has_timed(self, peg: Peg) -> Bool { @timings.any(timing => timing.peg == peg) }
 
+pub fn Sight.has_drilled(self, slot: Slot) -> Bool {
+  @findings.any(finding => finding.slot == slot)
+}
+
 pub fn Sight.offers_hint(self) -> Bool {
   @hint is none
     and @timings.size >= 2

@@ -12,6 +12,10 @@ expect seconds(10_045) == "10.045 s" and seconds(0) == "0.000 s"
 
 pub fn plugs(count: Int) -> Text { count.with_noun("plug", "plugs") }
 
+pub fn contents(pounds: Int) -> Text {
+  if pounds == 0 { "empty" } else { "{pounds} lb" }
+}
+
 pub fn plug_tally(has: Int, wants: Int) -> Text {
   if has > wants { "{plugs(has)}, needs {wants}" } else { "{has} of {plugs(wants)}" }
 }

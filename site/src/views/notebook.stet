@@ -5,6 +5,7 @@ import extra/data_table
 import ../caber { Peg }
 import ../game
 import ../words
+import ./drill
 
 data Entry { peg: Peg, original: Int, twin: Int }
 Entry is fields.Fields
@@ -54,6 +55,7 @@ pub view NotebookPanel() {
         }
       }
     </data_table.Table>
+    <drill.Drillings/>
     <p class="suspects">
       {words.suspects(
         game.sight.suspects, game.allowed.size, game.sight.timings.size, game.sight.findings.size,

@@ -1,0 +1,134 @@
+import test_tabs { BrowserTab, css, open_blank_tab, open_tab, wait }
+import ../helpers { attribute, drill, findings, open_timed }
+
+with test_tabs
+
+fn suspects(tab: BrowserTab) -> Text { tab.texts(css(".suspects")).join("") }
+
+test "a log can be drilled once a time is in the notebook, and the count uses the findings" {
+  tab = open_timed("Champion", [])
+  expect tab.is_disabled("Drill slot 9")
+  tab.click("Hang from peg A")
+  wait(2s)
+  expect tab.is_disabled("Drill slot 9")
+  wait(4s)
+  expect suspects(tab) == "4 of the 5,040 allowed loadings fit the log's times. Try another peg."
+  drill(tab, 9)
+  expect suspects(tab)
+    == "2 of the 5,040 allowed loadings fit the log's times and drillings. Try another peg."
+  tab.type("Slot 7", "3")
+  drill(tab, 7)
+  expect findings(tab) == ["Slot 9: 6 lb", "Slot 7: empty"]
+  expect attribute(tab, ".findings", "aria-live") == "polite"
+  expect tab.value("Slot 9") == "6" and tab.value("Slot 7") == "0"
+  expect suspects(tab) == "Only 1 of the 5,040 allowed loadings fits the log's times and drillings."
+  expect tab.count(css(".crossing")) == 0
+}
+
+test "the advice says when it rests on the drillings" {
+  tab = open_timed("Champion", ["A"])
+  tab.type("Slot 1", "7")
+  tab.type("Slot 5", "1")
+  drill(tab, 9)
+  expect tab.texts(css(".advice")) == [
+    "Your twin matches the drillings and keeps time so far, like 1 other loading. Another peg could settle it.",
+  ]
+  drill(tab, 7)
+  expect tab.texts(css(".advice")) == [
+    "Your twin is the only allowed loading that matches the drillings and keeps the log's time. Toss it!",
+  ]
+  tab.click("Toss the caber")
+  tab.click("Skip to the result")
+  expect tab.is_visible("They turned as one!")
+}
+
+test "a drilling doesn't hurry a peg that's being watched" {
+  tab = open_timed("Open", ["A"])
+  expect suspects(tab).starts_with("5 of ")
+  tab.click("Hang from peg D")
+  drill(tab, 5)
+  expect findings(tab) == ["Slot 5: empty"]
+  expect suspects(tab).starts_with("4 of ") and tab.count(css(".crossing")) == 0
+  wait(6s)
+  expect suspects(tab).starts_with("Only 1 of ") and tab.count(css(".crossing")) == 1
+}
+
+test "a tab that's watching the first timing counts another tab's drilling, and not the time" {
+  one = open_timed("Champion", [])
+  one.click("Hang from peg A")
+  drill(open_tab("/"), 9)
+
+  // The other 8 lb are split in one of 7 ways, between one of 28 pairs of slots.
+  expect suspects(one).starts_with("196 of the 5,040 allowed loadings fit the log's drillings.")
+}
+
+test "the hint isn't offered once every plug has been drilled" {
+  tab = open_timed("Amateur", ["A", "C"])
+  for slot_number in [1, 6] { drill(tab, slot_number) }
+  expect tab.is_visible("Hint")
+  drill(tab, 7)
+  expect not tab.is_visible("Hint")
+}
+
+test "a question that was left open doesn't drill another log" {
+  one = open_timed("Champion", ["A"])
+  other = open_timed("Novice", ["A"])
+  one.click("Drill slot 9")
+  other.click("Champion")
+  expect not one.is_visible("Drill it") and findings(one) == []
+  one.click("Novice")
+  expect findings(one) == []
+}
+
+test "the keyboard can drill or back out, and Enter pressed twice backs out" {
+  tab = open_timed("Champion", ["A"])
+  for key in ["escape", "enter"] {
+    tab.press_in("Drill slot 9", "enter")
+    expect tab.is_visible("Drill slot 9?")
+    tab.press(key)
+    expect findings(tab) == [] and tab.is_focused("Drill slot 9")
+  }
+
+  for key in ["enter", "tab", "enter"] { tab.press(key) }
+  expect findings(tab) == ["Slot 9: 6 lb"] and tab.is_focused("Drill slot 9")
+  tab.press("enter")
+  expect not tab.is_visible("Drill slot 9?") and tab.is_disabled("Drill slot 9")
+}
+
+test "a finger can drill on a phone" {
+  set_time_limit(120s)
+  tab = open_blank_tab()
+  tab.add_touch_screen()
+  tab.set_reduced_motion(true)
+  tab.resize(320, 640)
+  tab.visit("/")
+  for target in ["Hang from peg A", "Drill slot 5", "Drill it"] { tab.tap(target) }
+  expect findings(tab) == ["Slot 5: 7 lb"] and tab.bounding_box("Drill slot 1").width >= 24.0
+  expect not tab.overflows_horizontally(css("html"))
+}
+
+test "a double tap can't drill, even where the question's button comes up under the finger" {
+  set_time_limit(120s)
+  tab = open_blank_tab()
+  tab.add_touch_screen()
+  tab.set_reduced_motion(true)
+  tab.resize(390, 640)
+  tab.visit("/")
+  for target in ["Hang from peg A", "Drill slot 8"] { tab.tap(target) }
+  yes = tab.bounding_box("Drill it")
+  tab.tap("Leave it")
+  tab.scroll_by(css("html"), 0.0, tab.bounding_box("Drill slot 8").y - yes.y)
+  expect tab.bounding_box("Drill slot 8").overlaps(yes)
+  tab.point_at("Drill slot 8", 18.0, 18.0)
+  for _ in 0..2 {
+    tab.pointer_down()
+    tab.pointer_up()
+    wait(150ms)
+  }
+
+  expect findings(tab) == []
+  wait(1s)
+  tab.pointer_down()
+  tab.pointer_up()
+  expect findings(tab) == ["Slot 8: empty"]
+}
