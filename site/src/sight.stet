@@ -63,10 +63,10 @@ pub fn Sight.has_drilled(self, slot: Slot) -> Bool {
   @findings.any(finding => finding.slot == slot)
 }
 
+pub fn Sight.drilled_plugs(self) -> Int { @findings.count(finding => finding.pounds > 0) }
+
 pub fn Sight.offers_hint(self) -> Bool {
-  @hint is none
-    and @timings.size >= 2
-    and @findings.count(finding => finding.pounds > 0) < @clue.plugs
+  @hint is none and @timings.size >= 2 and @drilled_plugs() < @clue.plugs
 }
 
 // Two logs that have the same clue, times, drillings and hint look just alike, whatever else is

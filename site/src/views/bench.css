@@ -36,7 +36,7 @@
   background: #ebe4d4;
 }
 
-.slot:hover i { background: #d9d0bb }
+.slot:where(:not(.locked)):hover i { background: #d9d0bb }
 .slot .ingots i.poured { background: linear-gradient(#fff4, #fff0) #454c57 }
 
 /* The slider has a step for each ingot, and one below them for an empty slot. */
@@ -86,12 +86,20 @@
 .tip { left: 1.5% }
 .butt { right: 1.5% }
 
+/* A drilled slot takes the log's color, since it's known to match. */
+.locked .ingots { outline: 2px solid var(--original); outline-offset: -2px }
+.locked .ingots i:not(.poured) { background: none }
+.locked input, .locked .hole { cursor: not-allowed; touch-action: auto }
+.locked .hole { background: #6f3e14; color: white; opacity: 1 }
+.locked .slot-number { display: flex; align-items: center; gap: 1px; color: var(--original) }
+.slot-number :global(svg) { width: 0.75rem; height: 0.75rem }
+
 @media (max-height: 46rem) {
   .slots { --ingot: 0.625rem }
 }
 
 @media (prefers-color-scheme: dark) {
   .ingots i { background: #34303c }
-  .slot:hover i { background: #464151 }
+  .slot:where(:not(.locked)):hover i { background: #464151 }
   .slot .ingots i.poured { background: linear-gradient(#fff4, #fff0) #97a1af }
 }

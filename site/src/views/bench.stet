@@ -1,4 +1,5 @@
 // The bench, where the player pours lead into the twin's slots.
+import icons { Icon }
 import ../caber
 import ../game
 import ../loading { Pounds, Slot, heaviest_plug }
@@ -19,7 +20,11 @@ pub view BenchPanel() {
         if @clue.lead is some(wanted) {
           <Tally has={@lead} wants={wanted} label="{@lead} of {wanted} lb"/>
         }
-        <button class="ghost small" disabled={@plugs == 0} on.click={game.empty_twin()}>
+        <button
+          class="ghost small"
+          disabled={@plugs == game.sight.drilled_plugs()}
+          on.click={game.empty_twin()}
+        >
           "Empty"
         </button>
       </div>
@@ -40,9 +45,11 @@ view Tally(has: Int, wants: Int, label: Str) {
 // A slider lies unseen over a stack of one-pound ingots, and gives it dragging and the arrow keys.
 view SlotColumn(slot: Slot, pounds: Pounds) {
   live number = slot + 1
+  live is_locked = game.sight.has_drilled(slot)
 
   <div
     class="slot"
+    class.locked={@is_locked}
     on.pointerenter={game.point_at(slot)}
     on.pointerleave={game.point_at(none)}
     on.focusin={game.point_at(slot)}
@@ -56,7 +63,8 @@ view SlotColumn(slot: Slot, pounds: Pounds) {
         min="0"
         max={heaviest_plug}
         aria-label="Slot {@number}"
-        aria-valuetext={if pounds == 0 { "empty" } else { "{pounds} lb" }}
+        aria-valuetext="{words.contents(pounds)}{if @is_locked { ", drilled and locked" } else { "" }}"
+        disabled={@is_locked}
         value={pounds}
         on.input={game.set_plug(slot, value)}
       />
@@ -65,11 +73,15 @@ view SlotColumn(slot: Slot, pounds: Pounds) {
       class="plain hole"
       class.plugged={pounds > 0}
       tabindex="-1"
+      disabled={@is_locked}
       aria-label={if pounds == 0 { "Plug slot {@number}" } else { "Unplug slot {@number}" }}
       on.click={game.set_plug(slot, if pounds == 0 { 1 } else { 0 })}
     >
-      if pounds == 0 { "+" } else { "{pounds}" <small>"lb"</small> }
+      if pounds > 0 { "{pounds}" <small>"lb"</small> } else if @is_locked { "0" } else { "+" }
     </button>
-    <span class="slot-number" aria-hidden="true">"{@number}"</span>
+    <span class="slot-number" aria-hidden="true">
+      if @is_locked { <Icon name={icons.lock}/> }
+      "{@number}"
+    </span>
   </div>
 }

@@ -1,5 +1,5 @@
 import test_tabs { BrowserTab, css, open_blank_tab, open_tab, wait }
-import ../helpers { attribute, drill, findings, open_timed }
+import ../helpers { attribute, drill, findings, log_times, open_timed, toss_on_a_guess }
 
 with test_tabs
 
@@ -131,4 +131,57 @@ test "a double tap can't drill, even where the question's button comes up under 
   tab.pointer_down()
   tab.pointer_up()
   expect findings(tab) == ["Slot 8: empty"]
+}
+
+test "a drilled slot is locked in the twin, has no trail, and shows as a hole in the same log" {
+  set_time_limit(120s)
+  tab = open_timed("Champion", ["A"])
+  tab.click("Drill slot 9")
+  tab.click("Leave it")
+  expect findings(tab) == [] and tab.count(css(".drill-hole, .locked")) == 0
+  drill(tab, 9)
+  for target in ["Slot 9", "Unplug slot 9"] {
+    // A test can't aim at a disabled control, so this aims at its place in the column.
+    top = tab.bounding_box(target).y - tab.bounding_box(css(".locked")).y
+    tab.point_at(css(".locked"), 20.0, top + 12.0)
+    tab.pointer_down()
+    tab.point_at(css(".locked"), 20.0, top + 24.0)
+    tab.pointer_up()
+    tab.press("down")
+    expect tab.value("Slot 9") == "6"
+  }
+
+  tab.type("Slot 3", "2")
+  tab.click("Empty")
+  for _ in ["before a reload", "after one"] {
+    expect tab.texts(css(".hole.plugged")) == ["6 lb"] and tab.is_disabled("Empty")
+    expect tab.texts(css(".locked .slot-number")) == ["9"] and tab.is_disabled("Slot 9")
+    expect tab.texts(css(".trail")) == ["1", "2", "3", "4", "5", "6", "7", "8"]
+    expect findings(tab) == ["Slot 9: 6 lb"] and tab.is_disabled("Drill slot 9")
+    expect attribute(tab, ".scene .drill-hole", "cx") == "168" and tab.count(css(".cork")) == 8
+    expect log_times(tab) == ["A", "10.955 s"]
+    tab.reload()
+  }
+}
+
+test "a tab that missed a drilling can't undo it, repeat it, or toss a twin that it rules out" {
+  set_time_limit(120s)
+  (first, second) = (open_tab("/"), open_tab("/", browser: "deaf"))
+  for tab in [first, second] {
+    tab.click("Champion")
+    tab.click("Hang from peg A")
+    tab.click("Take down")
+    for (number, pounds) in [(1, 7), (5, 2), (9, 5)] { tab.type("Slot {number}", "{pounds}") }
+  }
+
+  drill(first, 9)
+  second.store(:local, "loaded-caber", first.stored(:local, "loaded-caber"), is_heard: false)
+  match each("pour", "drill", "toss") {
+    "pour" => second.type("Slot 9", "2")
+    "drill" => drill(second, 9)
+    else => toss_on_a_guess(second)
+  }
+
+  expect findings(second) == ["Slot 9: 6 lb"] and second.value("Slot 9") == "6"
+  expect second.stored(:local, "loaded-caber") == first.stored(:local, "loaded-caber")
 }

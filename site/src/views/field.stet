@@ -36,7 +36,7 @@ pub view Field(
     </g>
     <g class="lane original">
       <Lane flight={original} frame={frame} parted_at={@parted_at} is_twin={false}>
-        <log.SealedLog/>
+        <log.SealedLog findings={game.sight.findings}/>
       </Lane>
     </g>
     if @parted_at is some(moment) {

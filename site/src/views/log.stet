@@ -2,6 +2,7 @@
 import ../caber { Peg }
 import ../loading { Loading, slot_count }
 import ../pose { Pose }
+import ../sight { Finding }
 
 // The transform that puts a log in its pose, in a picture whose ground is at y = 0.
 pub fn placement(pose: Pose) -> Text {
@@ -21,11 +22,17 @@ pub view Wood(is_twin: Bool) {
   </g>
 }
 
-// A log whose slots are corked, so that nothing shows what's in them.
-pub view SealedLog() {
+// A log whose slots are corked, so that nothing shows what's in them until they're drilled.
+pub view SealedLog(findings: List<Finding>) {
   <Wood is_twin={false}/>
   for slot in 0..slot_count {
-    <circle class="cork" cx={caber.slot_position(slot)} r="3.2"/>
+    x = caber.slot_position(slot)
+    if findings.first_where(finding => finding.slot == slot) is some(found) {
+      <circle class="drill-hole" cx={x} r="4"/>
+      if found.pounds > 0 { <circle class="bared-lead" cx={x} r="2.2"/> }
+    } else {
+      <circle class="cork" cx={x} r="3.2"/>
+    }
   }
   <PegHoles/>
 }

@@ -60,7 +60,9 @@ pub view ChartPanel() {
             </Marker>
           }
           <g class="trails">
-            for slot in 0..slot_count { <Trail slot={slot} frame={@frame}/> }
+            for slot in 0..slot_count if not game.sight.has_drilled(slot) {
+              <Trail slot={slot} frame={@frame}/>
+            }
           </g>
         </svg>
         <TwinDot point={@twin} frame={@frame}/>

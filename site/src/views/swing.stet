@@ -92,7 +92,7 @@ view Scene(rig: Rig) {
     <scenery.Glen/>
     <Frame/>
     <g class="original" transform={log.placement(rig.pose(:original, game.original_body()))}>
-      <log.SealedLog/>
+      <log.SealedLog findings={game.sight.findings}/>
     </g>
     <g class="twin" transform={log.placement(rig.pose(:twin, game.twin_body))}>
       <log.OpenLog plugs={game.sight.twin} is_twin={true}/>
