@@ -159,7 +159,7 @@ test "a tab that missed a change of level still shows the toss that its player m
 
 // A save of the second Novice log, in the shape that the page writes.
 fn save_with_twin(slots: Str) -> Text {
-  `{"level":"novice","levels":[["novice",{"results":[true],"twin":[SLOTS],"timed":[],"is_hinted":false,"is_tossed":false,"order":"new_order","drilled":[]}]]}`.replace(
+  `{"level":"novice","levels":[["novice",{"results":[true],"twin":[SLOTS],"timed":[],"is_hinted":false,"is_tossed":false,"order":"new_order","drilled":[],"earned":[]}]]}`.replace(
     "SLOTS",
     slots,
   )

@@ -1,6 +1,7 @@
 // One log, from the deal to the toss.
 import ./caber { Peg }
 import ./loading { Loading, Pounds, Slot, slot_count }
+import ./points { Points, Prices }
 import ./puzzle { Puzzle }
 
 // `timed` has the pegs that the log has been hung from, in the order that they were first used.
@@ -28,9 +29,11 @@ pub type Round {
 
 pub fn Round.new(puzzle: Puzzle) -> Round { Round { puzzle } }
 
-// No timing or drilling has been lost, and nor has the hint been lost or changed.
+// No timing or drilling has been lost, and nor has the hint been lost or changed, or a point been
+// given back.
 pub spec fn Round.remembers(self, earlier: Round) -> Bool {
   (earlier.hint is none or @hint == earlier.hint)
+    and @worth() <= earlier.worth()
     and every peg in earlier.timed { @timed.has(peg) }
     and every slot in earlier.drilled { @drilled.has(slot) }
 }
@@ -137,6 +140,20 @@ pub fn Round.is_won(self) -> Bool {
   claim if result { @is_tossed }
 
   @is_tossed and @twin == @puzzle.hidden
+}
+
+pub fn Round.worth(self) -> Points {
+  claim result == max(1, 10 - max(@timed.size - 1, 0) - 2 * @drilled.size - Int(@hint is not none))
+
+  points.worth(@timed.size, @drilled.size, @hint is not none)
+}
+
+pub fn Round.prices(self) -> Prices { Prices(@timed.size, @drilled.size, @hint is not none) }
+
+pub fn Round.earned(self) -> Points {
+  claim result == if @is_tossed and @twin == @puzzle.hidden { @worth() } else { 0 }
+
+  if @is_won() { @worth() } else { 0 }
 }
 
 spec fn Round.time_apart(self, peg: Peg) -> Int {

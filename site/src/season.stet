@@ -2,6 +2,7 @@
 import json { Json }
 import ./caber { Peg }
 import ./loading { Loading, Pounds, Slot, slot_count }
+import ./points { Points }
 import ./puzzle { Deal, Level, Order, Puzzle }
 import ./round { Round }
 
@@ -37,9 +38,15 @@ pub spec fn Season.may_follow(self, earlier: Season) -> Bool {
     dealt = puzzle.deal(level, was.results.size + 1, was.order)
     round = was.resume(dealt)
     if round.is_tossed {
-      now == was or (now.results == was.results + [round.twin == dealt.hidden] and now.is_fresh())
+      now == was
+        or (now.results == was.results + [round.twin == dealt.hidden]
+          and now.earned == was.earned + [round.earned()]
+          and now.is_fresh())
     } else {
-      now.results == was.results and now.order == was.order and now.resume(dealt).remembers(round)
+      now.results == was.results
+        and now.earned == was.earned
+        and now.order == was.order
+        and now.resume(dealt).remembers(round)
     }
   }
 }
@@ -68,7 +75,8 @@ pub fn Season.make(edit self, move: Move, seen: Deal) {
   }
 }
 
-// `results` says whether each earlier log was won, and the rest is about the current one.
+// `results` says whether each earlier log was won, and `earned` has the points for each that was
+// finished since there have been points. The rest is about the current log.
 pub data Progress {
   results: List<Bool> = [],
   twin: Loading = loading.bare(),
@@ -80,6 +88,7 @@ pub data Progress {
   drilled: List<Slot> = [],
   // A hinted save that doesn't name the slot was written before there was drilling.
   hint: Slot? = none,
+  earned: List<Points> = [],
 }
 
 pub Progress is Json
@@ -174,12 +183,15 @@ spec fn leads_to(move: Move, was: Round, now: Round) -> Bool {
 fn Progress.after(self, move: Move, puzzle: Puzzle) -> Progress {
   spec was = @resume(puzzle)
   claim if was.is_tossed and move is :next_log {
-    result.results == @results + [was.twin == puzzle.hidden] and result.is_fresh()
+    result.results == @results + [was.twin == puzzle.hidden]
+      and result.earned == @earned + [was.earned()]
+      and result.is_fresh()
   }
 
   claim if was.is_tossed and move is not :next_log { result == self }
   claim if not was.is_tossed {
     result.results == @results
+      and result.earned == @earned
       and result.order == @order
       and leads_to(move, was, result.resume(puzzle))
   }
@@ -189,6 +201,7 @@ fn Progress.after(self, move: Move, puzzle: Puzzle) -> Progress {
     if move is not :next_log { return self }
     return Progress {
       results: @results + [round.is_won()],
+      earned: @earned + [round.earned()],
       order: :new_order,
       drilled: [],
       hint: none,

@@ -29,7 +29,8 @@ test "a log that hasn't been tossed can't be left behind" {
   progress = Progress { results: [false], twin: dealt.hidden }
   expect progress.after(:next_log, dealt) == progress
   tossed = Progress { ..progress, is_tossed: true }
-  expect tossed.after(:next_log, dealt) == Progress { results: [false, true], order: :new_order }
+  expect tossed.after(:next_log, dealt)
+    == Progress { results: [false, true], earned: [10], order: :new_order }
 }
 
 test "a move on a log of one order doesn't touch the same number's log in the other" {
@@ -47,4 +48,72 @@ test "a log can't be drilled until it has been timed" {
 test "an edited save can't make a drilling or a hint lie" {
   round = Progress { timed: [:a], drilled: [4, 4], is_hinted: true, hint: 0 }.resume(dealt)
   expect round.drilled == [4] and round.twin[4] == 7 and round.hint == 4
+}
+
+// The owner's rules for one log, kept as a running account.
+data Account { worth: Int = 10, pegs: List<Peg> = [], holes: List<Slot> = [], hint: Slot? = none }
+
+fn Account.charge(edit self, price: Int) { @worth = max(@worth - price, 1) }
+
+type Turn = load(Slot, Pounds) | empty | hang(Peg) | bore(Slot) | hint
+
+const champion = Deal(:champion, 1, :new_order)
+
+test "the points agree with a running account, even if every move is made twice" (
+  turns: List<Turn>,
+  is_careful: Bool,
+) {
+  hidden = champion.puzzle.hidden
+  var season = Season(), account = Account {}
+  for turn in turns {
+    make_twice(edit season, match turn {
+      :load(slot, pounds) => :set_plug(slot, pounds)
+      :empty => :empty_twin
+      :hang(peg) => :record_time(peg)
+      :bore(slot) => :drill(slot)
+      :hint => :ask_for_hint
+    })
+
+    match turn {
+      :hang(peg) if not account.pegs.has(peg) => {
+        if not account.pegs.is_empty() { account.charge(1) }
+        account.pegs.push(peg)
+      }
+      :bore(slot) if not account.pegs.is_empty() and not account.holes.has(slot) => {
+        account.charge(2)
+        account.holes.push(slot)
+      }
+      :hint if account.hint is none => {
+        plugged: List<Slot> = [0, 4, 8]
+        account.hint = plugged.first_where(slot => not account.holes.has(slot))
+        if account.hint is not none { account.charge(1) }
+      }
+      else => {}
+    }
+
+    round = season.progress(:champion).resume(champion.puzzle)
+    expect round.worth() == account.worth and round.hint == account.hint
+    expect round.drilled == account.holes
+      and account.holes.all(slot => round.twin[slot] == hidden[slot])
+  }
+
+  // The wrong twin can be made only if neither of its wrong slots is locked.
+  guess: Loading = if is_careful or account.holes.has(4) or account.holes.has(8) {
+    hidden
+  } else {
+    [7, 0, 0, 0, 2, 0, 0, 0, 5]
+  }
+
+  for slot, pounds in guess { make_twice(edit season, :set_plug(slot, pounds)) }
+  for move in [Move.toss(guess), :next_log] { make_twice(edit season, move) }
+  expect season.progress(:champion).earned.map(earned => Int(earned))
+    == [if guess == hidden { account.worth } else { 0 }]
+}
+
+// Two tabs make the same move, and each reads the save afresh.
+fn make_twice(edit season: Season, move: Move) {
+  for _ in 0..2 {
+    season.make(move, champion)
+    season = json.decode<Season>(json.encode(season))
+  }
 }
