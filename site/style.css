@@ -80,7 +80,9 @@ html, body { background: var(--paper) }
 .brief { grid-area: brief; display: flex; flex-wrap: wrap; align-items: baseline; justify-content: space-between; gap: 0 1rem }
 .clue { margin: 0; font: 1.1875rem var(--font-heading); outline: none }
 .brief .alert { margin: 0.25rem 0 0; padding-block: 0.125rem }
-.score { margin: 0; color: var(--muted-foreground) }
+.standing { display: flex; flex-wrap: wrap; align-items: baseline; gap: 0 1rem }
+.score, .total { margin: 0; color: var(--muted-foreground) }
+.worth { font-size: 0.9375rem; font-weight: 700 }
 
 .panel {
   min-width: 0;

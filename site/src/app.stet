@@ -53,7 +53,13 @@ view Workshop() {
           "Your saved game couldn't be read, so this is a new one."
         </p>
       }
-      if not game.results.is_empty() { <p class="score">{words.score(game.results)}</p> }
+      <div class="standing">
+        if not game.results.is_empty() { <p class="score">{words.score(game.results)}</p> }
+        if not game.earned.is_empty() { <p class="total">{words.total(game.earned)}</p> }
+        <span class="badge primary worth" aria-live="polite" aria-atomic="true">
+          "Worth {words.points_text(game.prices.worth)}"
+        </span>
+      </div>
     </div>
     <swing.SwingPanel/>
     <plot.ChartPanel/>

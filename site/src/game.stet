@@ -18,6 +18,7 @@ pub live is_save_unreadable = @saved.is_unreadable and @saved.found is none
 pub live level = @saved.value.level
 pub live log_number = @progress.log_number()
 pub live results = @progress.results
+pub live earned = @progress.earned
 
 // These stay the same while the twin is loaded, so the searches aren't run again for each pound.
 live order = @progress.order
@@ -33,6 +34,9 @@ pub live tossed_round = if @round.is_tossed { some(@round) } else { none }
 live shown_round = @round.awaiting(@awaited_peg)
 pub live sight = Sight(@shown_round, @evidence)
 pub live twin_body = caber.body_of(@round.twin)
+
+// A peg is paid for as soon as the log is hung from it, so these don't wait for its stopwatch.
+pub live prices = @round.prices()
 
 // The rig needs this to swing the log, and package.stet keeps it from every other view.
 pub fn original_body() -> Body { @hidden_body }

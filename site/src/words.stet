@@ -2,6 +2,7 @@
 import ./clue { Clue }
 import ./evidence { Advice }
 import ./loading { Loading, heaviest_plug }
+import ./points { Points, Prices, drill_price, least_worth }
 import ./toss { Ending }
 
 pub fn seconds(milliseconds: Size) -> Text {
@@ -11,6 +12,20 @@ pub fn seconds(milliseconds: Size) -> Text {
 expect seconds(10_045) == "10.045 s" and seconds(0) == "0.000 s"
 
 pub fn plugs(count: Int) -> Text { count.with_noun("plug", "plugs") }
+
+pub fn points_text(count: Int) -> Text { count.with_noun("point", "points") }
+
+pub fn price(count: Int) -> Text {
+  if count == 0 { "is free" } else { "costs {points_text(count)}" }
+}
+
+pub fn drilling_terms(prices: Prices) -> Text {
+  if prices.drilling < drill_price {
+    return "It {price(prices.drilling)}, since a log is never worth less than {points_text(least_worth)}."
+  }
+
+  "It {price(prices.drilling)}, even if the slot is empty."
+}
 
 pub fn contents(pounds: Int) -> Text {
   if pounds == 0 { "empty" } else { "{pounds} lb" }
@@ -91,12 +106,19 @@ pub fn loading_text(plugs: Loading) -> Text {
   parts.join(", ")
 }
 
-pub fn victory(pegs: Int, is_hinted: Bool) -> Text {
+pub fn victory(pegs: Int, drillings: Int, is_hinted: Bool) -> Text {
   if pegs == 0 {
     return "You found the lead without timing a single swing. The judges are suspicious."
   }
 
-  help = if is_hinted { " and a hint" } else { "" }
+  holes = drillings.with_noun("drilling", "drillings")
+  help = match (drillings > 0, is_hinted) {
+    (true, true) => ", {holes} and a hint"
+    (true, false) => " and {holes}"
+    (false, true) => " and a hint"
+    (false, false) => ""
+  }
+
   "You found every pound of lead, with times from {pegs.with_noun("peg", "pegs")}{help}."
 }
 
@@ -121,3 +143,13 @@ pub fn score(results: [Bool]) -> Text {
 expect score([true, false, true, true]) == "3 of 4 solved, and 2 in a row"
 expect score([true, true, false]) == "2 of 3 solved"
 expect score([true, true, true]) == "3 of 3 solved, and 3 in a row"
+
+pub fn earnings(count: Int) -> Text {
+  "You earned {if count == 0 { "no points" } else { points_text(count) }}."
+}
+
+pub fn total(earned: [Points]) -> Text {
+  "{points_text(earned.sum(count => Int(count)))} from {earned.size.with_noun("log", "logs")}"
+}
+
+expect total([10, 0, 6, 1]) == "17 points from 4 logs" and total([0]) == "0 points from 1 log"

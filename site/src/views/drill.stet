@@ -23,7 +23,9 @@ pub view Drillings() {
   <div class="drillings">
     <h3 id="drill-title">
       <Icon name={icons.drill}/>"Drill the log"
-      if not @is_timed { <small>"Time a swing first"</small> }
+      <small>
+        if @is_timed { "A slot {words.price(game.prices.drilling)}" } else { "Time a swing first" }
+      </small>
     </h3>
     <div class="corks" role="group" aria-labelledby="drill-title">
       for slot in 0..slot_count {
@@ -66,7 +68,9 @@ view Question(slot: Slot, opened_by: Tap, on.close) {
     on.close={on.close()}
   >
     <h2 id="drill-question">"Drill slot {slot + 1}?"</h2>
-    <p id="drill-detail">"You'll see what's in it, and the twin's slot will be locked to match."</p>
+    <p id="drill-detail">
+      "You'll see what's in it, and the twin's slot will be locked to match. {words.drilling_terms(game.prices)}"
+    </p>
     <div class="confirm-buttons">
       <button autofocus on.click={on.close()}>"Leave it"</button>
       <button class="primary" on.click={accept(event)}>"Drill it"</button>

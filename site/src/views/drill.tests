@@ -139,6 +139,7 @@ test "a drilled slot is locked in the twin, has no trail, and shows as a hole in
   tab.click("Drill slot 9")
   tab.click("Leave it")
   expect findings(tab) == [] and tab.count(css(".drill-hole, .locked")) == 0
+  expect tab.is_visible("Worth 10 points")
   drill(tab, 9)
   for target in ["Slot 9", "Unplug slot 9"] {
     // A test can't aim at a disabled control, so this aims at its place in the column.
@@ -159,7 +160,7 @@ test "a drilled slot is locked in the twin, has no trail, and shows as a hole in
     expect tab.texts(css(".trail")) == ["1", "2", "3", "4", "5", "6", "7", "8"]
     expect findings(tab) == ["Slot 9: 6 lb"] and tab.is_disabled("Drill slot 9")
     expect attribute(tab, ".scene .drill-hole", "cx") == "168" and tab.count(css(".cork")) == 8
-    expect log_times(tab) == ["A", "10.955 s"]
+    expect log_times(tab) == ["A", "10.955 s"] and tab.is_visible("Worth 8 points")
     tab.reload()
   }
 }
@@ -183,5 +184,6 @@ test "a tab that missed a drilling can't undo it, repeat it, or toss a twin that
   }
 
   expect findings(second) == ["Slot 9: 6 lb"] and second.value("Slot 9") == "6"
+  expect second.is_visible("Worth 8 points")
   expect second.stored(:local, "loaded-caber") == first.stored(:local, "loaded-caber")
 }

@@ -79,6 +79,7 @@ test "a wrong answer is shown beside the truth, with the peg that gives it away"
   expect ((tip(tab, "original").0 - tip(tab, "twin").0) / 12.0).round() == 31.0
   expect tab.texts(css(".summary p")) == [
     "The log went over, but your twin fell back. Their tips were as much as 31 feet apart. From peg C, your twin swings 162 ms slow.",
+    "You earned no points.",
   ]
   expect tab.texts(css("figcaption")) == ["The log: 7 lb in slot 5", "Your twin: 9 lb in slot 4"]
   expect tab.texts(css("figure text")) == ["7", "9"]

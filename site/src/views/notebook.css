@@ -13,6 +13,8 @@
   font-weight: 700;
 }
 
+header .row { --gap: 0 0.25rem; justify-content: end }
+header small { color: var(--muted-foreground); font-size: 0.8125rem }
 .hint { font-size: 0.8125rem }
 .gap { font-weight: 600 }
 .in-step { color: var(--good) }

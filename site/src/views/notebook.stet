@@ -28,11 +28,12 @@ pub view NotebookPanel() {
   <section class="panel notebook" aria-labelledby="notebook-title">
     <header>
       <h2 id="notebook-title">"Notebook"</h2>
-      <div aria-live="polite">
+      <div class="row" aria-live="polite">
         if game.sight.hint is some(slot) {
           <span class="badge warning hint">"Hint: slot {slot + 1} has a plug"</span>
         } else if game.sight.offers_hint() {
-          <button class="ghost small" on.click={game.ask_for_hint()}>
+          <small id="hint-price">"A hint {words.price(game.prices.hint)}"</small>
+          <button class="ghost small" aria-describedby="hint-price" on.click={game.ask_for_hint()}>
             <Icon name={icons.lightbulb}/>"Hint"
           </button>
         }

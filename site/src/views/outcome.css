@@ -4,6 +4,7 @@
 .summary h2 { margin: 0; font: 700 2rem / 1.1 var(--font-heading) }
 .won { color: var(--good) }
 p { max-width: 36rem; margin: 0; font-size: 1rem }
+.earnings { font-weight: 700 }
 
 figure { display: grid; gap: 0.125rem; margin: 0 }
 figcaption { margin: 0; color: var(--foreground); font-size: 0.875rem }

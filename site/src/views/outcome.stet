@@ -11,7 +11,7 @@ pub view Outcome(round: Round, original: Flight, twin: Flight, children: view())
   <div class="summary">
     if round.is_won() {
       <h2 class="won">"They turned as one!"</h2>
-      <p>{words.victory(round.timed.size, round.hint is not none)}</p>
+      <p>{words.victory(round.timed.size, round.drilled.size, round.hint is not none)}</p>
     } else {
       peg = round.most_telling_peg()
       lag = caber.time(round.twin, peg) - caber.time(round.puzzle.hidden, peg)
@@ -20,6 +20,7 @@ pub view Outcome(round: Round, original: Flight, twin: Flight, children: view())
         "{words.parting(twin.ending, toss.widest_gap(original, twin))} From peg {peg.letter}, your twin swings {words.lag(lag)}."
       </p>
     }
+    <p class="earnings">{words.earnings(round.earned())}</p>
     <div class="row">children()</div>
   </div>
   <div class="cutaways">

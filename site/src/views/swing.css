@@ -8,7 +8,8 @@
   margin-inline: calc(-1 * var(--panel-padding));
 }
 
-.pegs { position: relative; margin: 0.25rem 0 0.75rem }
+.pegs { position: relative; margin: 0.25rem 0 0.5rem }
+.peg-price { margin: 0 0 0.5rem; color: var(--muted-foreground); font-size: 0.8125rem; text-align: center }
 .pegs svg { display: block; width: 100% }
 
 .pegs button {

@@ -1,6 +1,7 @@
 // The rig, where the player hangs both logs from a peg and watches them swing.
 import ../caber { Body, Peg, timed_swings }
 import ../game
+import ../points
 import ../rig { Rig, Side, beam_height, speed_up }
 import ../words
 import ./frames
@@ -48,6 +49,13 @@ pub view SwingPanel() {
       </button>
     </header>
     <PegPicker hung={@rig.peg} on.pick={move_to(value)}/>
+    <p class="peg-price" id="peg-price">
+      if @rig.peg is none and game.sight.timings.is_empty() {
+        "The first peg is free. Each new one then {words.price(points.peg_price)}."
+      } else {
+        "A new peg {words.price(game.prices.peg)}. Using one again is free."
+      }
+    </p>
     <Scene rig={@rig}/>
   </section>
 }
@@ -66,6 +74,7 @@ view PegPicker(hung: Peg?, on.pick: Peg) {
         class.timed={game.sight.has_timed(peg)}
         style.left="{F64(peg.position + 4) / 2.0}%"
         aria-label="Hang from peg {peg.letter}"
+        aria-describedby="peg-price"
         aria-pressed={hung == peg}
         on.click={on.pick(peg)}
       >
