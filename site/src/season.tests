@@ -57,13 +57,13 @@ fn Account.charge(edit self, price: Int) { @worth = max(@worth - price, 1) }
 
 type Turn = load(Slot, Pounds) | empty | hang(Peg) | bore(Slot) | hint
 
-const champion = Deal(:champion, 1, :new_order)
+const amateur = Deal(:amateur, 1, :new_order)
 
 test "the points agree with a running account, even if every move is made twice" (
   turns: List<Turn>,
   is_careful: Bool,
 ) {
-  hidden = champion.puzzle.hidden
+  hidden = amateur.puzzle.hidden
   var season = Season(), account = Account {}
   for turn in turns {
     make_twice(edit season, match turn {
@@ -84,36 +84,36 @@ test "the points agree with a running account, even if every move is made twice"
         account.holes.push(slot)
       }
       :hint if account.hint is none => {
-        plugged: List<Slot> = [0, 4, 8]
+        plugged: List<Slot> = [5, 6]
         account.hint = plugged.first_where(slot => not account.holes.has(slot))
         if account.hint is not none { account.charge(1) }
       }
       else => {}
     }
 
-    round = season.progress(:champion).resume(champion.puzzle)
+    round = season.progress(:amateur).resume(amateur.puzzle)
     expect round.worth() == account.worth and round.hint == account.hint
     expect round.drilled == account.holes
       and account.holes.all(slot => round.twin[slot] == hidden[slot])
   }
 
   // The wrong twin can be made only if neither of its wrong slots is locked.
-  guess: Loading = if is_careful or account.holes.has(4) or account.holes.has(8) {
+  guess: Loading = if is_careful or account.holes.has(5) or account.holes.has(6) {
     hidden
   } else {
-    [7, 0, 0, 0, 2, 0, 0, 0, 5]
+    [0, 0, 0, 0, 0, 4, 5, 0, 0]
   }
 
   for slot, pounds in guess { make_twice(edit season, :set_plug(slot, pounds)) }
   for move in [Move.toss(guess), :next_log] { make_twice(edit season, move) }
-  expect season.progress(:champion).earned.map(earned => Int(earned))
+  expect season.progress(:amateur).earned.map(earned => Int(earned))
     == [if guess == hidden { account.worth } else { 0 }]
 }
 
 // Two tabs make the same move, and each reads the save afresh.
 fn make_twice(edit season: Season, move: Move) {
   for _ in 0..2 {
-    season.make(move, champion)
+    season.make(move, amateur)
     season = json.decode<Season>(json.encode(season))
   }
 }
