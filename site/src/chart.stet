@@ -51,6 +51,13 @@ pub fn Frame.resized(self, scale: F64, center: Point) -> Frame {
   }
 }
 
+pub fn Frame.nearest(self, point: Point) -> Point {
+  Point {
+    balance: point.balance.clamp(@low.balance, @high.balance),
+    spread: point.spread.clamp(@low.spread, @high.spread),
+  }
+}
+
 // These give a place in the frame, as a percentage from its left or its top.
 pub fn Frame.x(self, balance: F64) -> F64 {
   100.0 * (balance - @low.balance) / (@high.balance - @low.balance)

@@ -20,7 +20,7 @@
 .tick { fill: var(--muted-foreground); font-size: 11px; font-weight: 400 }
 .left { text-anchor: end }
 
-.marker { overflow: visible }
+.marker, .label { overflow: visible }
 text { font-size: 11px; font-weight: 700; text-anchor: middle }
 polyline { fill: none; stroke: currentColor; vector-effect: non-scaling-stroke }
 

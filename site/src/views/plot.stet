@@ -3,6 +3,7 @@
 import ../caber { Peg }
 import ../chart { Frame, Point }
 import ../game
+import ../labels { Labels, Spot }
 import ../loading { Slot, slot_count }
 
 // The view is fitted to what the clue allows, so it gives nothing away.
@@ -20,6 +21,11 @@ pub view ChartPanel() {
   } else {
     @whole.resized(1.2, @whole.center())
   }
+
+  // In a close-up the twin may be out of view, and then it waits at the nearest edge.
+  live dot = @frame.nearest(@twin)
+  live is_away = @dot != @twin
+  live layout = Labels(@frame, @dot, @is_away, @crossing, game.sight.timings)
 
   <section class="panel chart" aria-labelledby="chart-title">
     <header>
@@ -52,11 +58,16 @@ pub view ChartPanel() {
         // This inner picture clips what runs off the plot.
         <svg>
           for timing in game.sight.timings {
-            <Curve peg={timing.peg} time={timing.time} frame={@frame}/>
+            <Curve
+              peg={timing.peg}
+              time={timing.time}
+              frame={@frame}
+              letter={@layout.letters.get(timing.peg)}
+            />
           }
           if @crossing is some(crossing) {
             <Marker point={crossing} frame={@frame}>
-              <circle class="crossing" r="10"/><text class="crossing-name" y="24">"log"</text>
+              <circle class="crossing" r="10"/>
             </Marker>
           }
           <g class="trails">
@@ -65,7 +76,10 @@ pub view ChartPanel() {
             }
           </g>
         </svg>
-        <TwinDot point={@twin} frame={@frame}/>
+        if @layout.log is some(spot) {
+          <Label spot={spot}><text class="crossing-name" dy="4">"log"</text></Label>
+        }
+        <TwinDot point={@dot} frame={@frame} is_away={@is_away} name={@layout.twin}/>
       </svg>
       <span class="axis across">"← tip · balance point, in inches · butt →"</span>
     </div>
@@ -106,26 +120,17 @@ view Marker(point: Point, frame: Frame, children: view()) {
   </svg>
 }
 
-// How far along its curve each peg's label is. They differ, since two curves can be nearly the
-// same.
-table label_share(peg: Peg) -> F64 {
-  :a => 0.0
-  :b => 0.06
-  :c => 1.0
-  :d => 0.12
-  :e => 0.94
-  :f => 0.88
+view Label(spot: Spot, children: view()) {
+  <svg class="label" x="{spot.x.to_fixed(2)}%" y="{spot.y.to_fixed(2)}%">
+    <g transform="translate(0 {spot.drop})">children()</g>
+  </svg>
 }
 
-view Curve(peg: Peg, time: Int, frame: Frame) {
-  live points = chart.curve(peg, time, frame)
-  live shown = @points.filter(point => frame.shows(point))
-  live label_at = @shown.get((label_share(peg) * F64(@shown.size - 1)).to_int_clamped(low: 0))
-
+view Curve(peg: Peg, time: Int, frame: Frame, letter: Spot?) {
   <g class="curve peg-{peg.name}">
-    <Line points={@points} frame={frame}/>
-    if @label_at is some(point) {
-      <Marker point={point} frame={frame}><circle r="9"/><text dy="4">{peg.letter}</text></Marker>
+    <Line points={chart.curve(peg, time, frame)} frame={frame}/>
+    if letter is some(spot) {
+      <Label spot={spot}><circle r="9"/><text dy="4">{peg.letter}</text></Label>
     }
   </g>
 }
@@ -155,19 +160,13 @@ view Trail(slot: Slot, frame: Frame) {
   </g>
 }
 
-// In a close-up the twin may be out of view, and then it waits at the nearest edge.
-view TwinDot(point: Point, frame: Frame) {
-  live nearest = Point {
-    balance: point.balance.clamp(frame.low.balance, frame.high.balance),
-    spread: point.spread.clamp(frame.low.spread, frame.high.spread),
-  }
-
-  <g class="twin-dot" class.away={@nearest != point}>
-    <Marker point={@nearest} frame={frame}>
-      <circle r="6"/>
-      <text y="-14">
-        if @nearest == point { "twin" } else { "twin, further off" }
+view TwinDot(point: Point, frame: Frame, is_away: Bool, name: Spot) {
+  <g class="twin-dot" class.away={is_away}>
+    <Marker point={point} frame={frame}><circle r="6"/></Marker>
+    <Label spot={name}>
+      <text dy="4">
+        if is_away { "twin, further off" } else { "twin" }
       </text>
-    </Marker>
+    </Label>
   </g>
 }

@@ -70,3 +70,36 @@ test "the close-up centers on the log, and keeps a distant twin at its edge" {
   tab.type("Slot 5", "7")
   expect tab.texts(css(".twin-dot")) == ["twin"] and place_of(tab, twin_dot) == (50.0, 50.0)
 }
+
+test "the labels keep off the ring and off each other, on a laptop and on a phone" {
+  set_time_limit(240s)
+  tab = open_tab("/")
+  tab.set_reduced_motion(true)
+  tab.resize(each(1360, 390, 320), 800)
+  tab.click("Champion")
+  for letter in ["A", "D"] { tab.click("Hang from peg {letter}") }
+  for (slot, pounds) in [(1, 7), (5, 2), (9, 5)] { tab.type("Slot {slot}", "{pounds}") }
+  expect_apart(tab, 5)
+  tab.type("Slot 2", "1")
+  expect tab.texts(css(".tally"))[0] == "4 plugs, needs 3"
+
+  // The twin ends up in the ring, with every curve drawn.
+  for letter in ["B", "C", "E", "F"] { tab.click("Hang from peg {letter}") }
+  for (slot, pounds) in [(2, 0), (5, 1), (9, 6)] {
+    tab.type("Slot {slot}", "{pounds}")
+    expect_apart(tab, 9)
+  }
+
+  tab.click("Close up")
+  expect_apart(tab, 9)
+
+  // The layout counts on the plot being at least this large.
+  paper = tab.bounding_box(css(".paper"))
+  expect paper.width >= 200.0 and paper.height >= 176.0
+}
+
+fn expect_apart(tab: BrowserTab, count: Int) {
+  boxes = tab.bounding_boxes(css(".crossing, .crossing-name, .twin-dot text, .curve circle"))
+  expect boxes.size == count
+  for i, box in boxes { expect not boxes[..i].any(other => box.overlaps(other)) }
+}
