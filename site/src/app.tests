@@ -109,6 +109,7 @@ test "the help opens and closes" {
   tab = open_tab("/")
   tab.click("How to play")
   expect tab.has_text(css("dialog"), "You get one toss.")
+  expect tab.has_text(css("dialog"), "The hint costs 1, and each drilling 2")
   tab.click("Got it")
   expect tab.count(css("dialog")) == 0
 }

@@ -31,6 +31,14 @@ pub view HelpButton() {
       <p>
         "You never have to guess. A log is dealt only if its pegs can tell it from every other loading that its clue allows."
       </p>
+      <p>
+        <strong>"Stuck?"</strong>
+        " Once a time is in the notebook, you can drill any slot from there, and see what it holds. That removes no weight, and locks the twin's slot to match. After two timings there's also one hint, which names the undrilled plug that's nearest the tip."
+      </p>
+      <p>
+        <strong>"Points."</strong>
+        " A log starts at 10 points. Each peg after the first costs 1, though using one again is free. The hint costs 1, and each drilling 2, even of an empty slot. The worth never falls below 1, and you can still get help then. A win earns the log's worth and a loss earns nothing, and “Next log” adds that to the level's score."
+      </p>
       <footer><button class="primary" on.click={@is_open = false}>"Got it"</button></footer>
     </dialog.Dialog>
   }
