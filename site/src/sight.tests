@@ -1,6 +1,6 @@
 // No claim says what a view draws, so these play two logs side by side, and compare the pages.
 import test_tabs { BrowserTab, css, open_blank_tab, wait }
-import ./helpers { save_text }
+import ./helpers { drill, save_text }
 import ./puzzle { Level }
 import ./season { Progress }
 
@@ -58,7 +58,7 @@ fn drawn_differently(one: BrowserTab, other: BrowserTab, path: Str) -> List<Text
   these.filter(line => not those.has(line)) + those.filter(line => not these.has(line))
 }
 
-test "two logs with the same clue, times and hint look alike until another peg is tried" {
+test "two logs with the same clue, times, drillings and hint look alike until another peg is tried" {
   set_time_limit(240s)
   pair = each(lookalikes)
   (first, second) = pair.numbers
@@ -80,6 +80,17 @@ test "two logs with the same clue, times and hint look alike until another peg i
     for tab in [one, other] { tab.click("Hint") }
   }
 
+  (these, those) = (
+    puzzle.deal(pair.level, first, :old_order).hidden,
+    puzzle.deal(pair.level, second, :old_order).hidden,
+  )
+  for slot, pounds in these {
+    if pounds != those[slot] { continue }
+    for tab in [one, other] { drill(tab, slot + 1) }
+    break
+  }
+
+  expect one.count(css(".drill-hole")) == 1
   expect one.count(css(".curve")) == 2 and words(one, first) == words(other, second)
 
   // Reading a whole drawing is slow, so it's done for just one pair.
