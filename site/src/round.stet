@@ -148,7 +148,11 @@ pub fn Round.worth(self) -> Points {
   points.worth(@timed.size, @drilled.size, @hint is not none)
 }
 
-pub fn Round.prices(self) -> Prices { Prices(@timed.size, @drilled.size, @hint is not none) }
+pub fn Round.prices(self) -> Prices {
+  claim result.worth == @worth()
+
+  Prices(@timed.size, @drilled.size, @hint is not none)
+}
 
 pub fn Round.earned(self) -> Points {
   claim result == if @is_tossed and @twin == @puzzle.hidden { @worth() } else { 0 }

@@ -46,7 +46,7 @@ pub spec fn Season.may_follow(self, earlier: Season) -> Bool {
       now.results == was.results
         and now.earned == was.earned
         and now.order == was.order
-        and now.resume(dealt).remembers(round)
+        and if now.resume(dealt) returns later { later.remembers(round) }
     }
   }
 }
@@ -193,7 +193,7 @@ fn Progress.after(self, move: Move, puzzle: Puzzle) -> Progress {
     result.results == @results
       and result.earned == @earned
       and result.order == @order
-      and leads_to(move, was, result.resume(puzzle))
+      and if result.resume(puzzle) returns now { leads_to(move, was, now) }
   }
 
   var round = @resume(puzzle)
@@ -208,6 +208,25 @@ fn Progress.after(self, move: Move, puzzle: Puzzle) -> Progress {
     }
   }
 
+  apply(move, edit round)
+  proof a_kept_round_resumes(self, round)
+  @keeping(round)
+}
+
+fn apply(move: Move, edit round: Round) {
+  require not round.is_tossed
+  claim leads_to(move, old round, round) and identical(round.puzzle, old round.puzzle)
+  claim round.remembers(old round)
+
+  // The player pays the price that was quoted, and only for something that they hadn't been told.
+  spec quoted = old round.prices()
+  claim quoted.worth - round.worth() == match move {
+    :record_time(peg) if not old round.timed.has(peg) => quoted.peg
+    :drill(slot) if round.drilled.has(slot) and not old round.drilled.has(slot) => quoted.drilling
+    :ask_for_hint if round.hint != old round.hint => quoted.hint
+    else => 0
+  }
+
   match move {
     :set_plug(slot, pounds) => round.set_plug(slot, pounds)
     :empty_twin => for slot in 0..slot_count { round.set_plug(slot, 0) }
@@ -217,6 +236,4 @@ fn Progress.after(self, move: Move, puzzle: Puzzle) -> Progress {
     :toss(twin) => if twin == round.twin { round.toss() }
     :next_log | :choose_level(_) => {}
   }
-
-  @keeping(round)
 }

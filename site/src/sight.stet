@@ -82,6 +82,7 @@ pub proof fn the_plugs_stay_hidden(one: Round, other: Round, of_one: Evidence, o
     caber.time(one.puzzle.hidden, peg) == caber.time(other.puzzle.hidden, peg)
   }
 
+  claim one.prices() == other.prices()
   claim if Sight(one, of_one) returns seen {
     if Sight(other, of_other) returns also_seen { identical(seen, also_seen) }
   }
