@@ -28,6 +28,17 @@ test "the bench shows the lead that's poured, and counts it against the clue" {
   expect tab.count(css(".poured")) == 0 and tab.is_disabled("Empty")
 }
 
+test "with too much lead, the tally says how much is needed" {
+  tab = open_tab("/")
+  tab.click("Amateur")
+  tab.type("Slot 2", "8")
+  expect tab.texts(css(".tally")) == ["1 of 2 plugs", "8 of 9 lb"]
+  tab.type("Slot 6", "4")
+  expect tab.texts(css(".tally")) == ["2 of 2 plugs", "12 lb, needs 9"]
+  tab.type("Slot 6", "1")
+  expect tab.texts(css(".tally")) == ["2 of 2 plugs", "9 of 9 lb"]
+}
+
 test "the rig shows the twin's plugs, and never the log's" {
   tab = open_tab("/")
   expect tab.count(css(".scene .plug")) == 0

@@ -35,6 +35,10 @@ pub fn plug_tally(has: Int, wants: Int) -> Text {
   if has > wants { "{plugs(has)}, needs {wants}" } else { "{has} of {plugs(wants)}" }
 }
 
+pub fn lead_tally(has: Int, wants: Int) -> Text {
+  if has > wants { "{has} lb, needs {wants}" } else { "{has} of {wants} lb" }
+}
+
 pub fn clue_text(clue: Clue) -> Text {
   match (clue.plugs, clue.lead) {
     (_, some(lead)) => "It hides {plugs(clue.plugs)} of lead, weighing {lead} lb in all."

@@ -18,7 +18,7 @@ pub view BenchPanel() {
       <div class="row">
         <Tally has={@plugs} wants={@clue.plugs} label={words.plug_tally(@plugs, @clue.plugs)}/>
         if @clue.lead is some(wanted) {
-          <Tally has={@lead} wants={wanted} label="{@lead} of {wanted} lb"/>
+          <Tally has={@lead} wants={wanted} label={words.lead_tally(@lead, wanted)}/>
         }
         <button
           class="ghost small"
