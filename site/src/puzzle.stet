@@ -74,6 +74,11 @@ fn are_told_apart(one: Loading, other: Loading) -> Bool {
   Peg.all.any(peg => (caber.time(one, peg) - caber.time(other, peg)).abs() >= clear_difference)
 }
 
+// Another loading that the clue allows, and that no peg tells from this one.
+pub fn lookalike(clue: Clue, hidden: Loading) -> Loading? {
+  clue.loadings().first_where(other => other != hidden and not are_told_apart(hidden, other))
+}
+
 // Makes a puzzle of the first of the proposals that's fair.
 pub fn first_fair(clue: Clue, proposals: [Loading]) -> Puzzle? {
   claim if result is some(puzzle) { puzzle.clue == clue and proposals.has(puzzle.hidden) }

@@ -1,0 +1,22 @@
+// A log that a player has doctored for a friend. It has to be as fair as one that's dealt.
+import ./clue { Clue }
+import ./loading { Loading, lead_weight, plug_count }
+import ./puzzle { Puzzle }
+
+const most_plugs = 3
+
+// Why a twin can't be sent. Either of the last two would be unfair to the friend.
+pub type Refusal = wrong_number_of_plugs | swings_like(Loading) | tumbles_like_another
+
+// One plug's weight is kept secret, since it would leave only the slot to find.
+pub fn clue_for(hidden: Loading) -> Clue {
+  plugs = plug_count(hidden)
+  Clue { plugs, lead: if plugs > 1 { some(lead_weight(hidden)) } else { none } }
+}
+
+pub fn doctor(hidden: Loading) -> Puzzle {
+  clue = clue_for(hidden)
+  if not 1 <= clue.plugs <= most_plugs { fail Refusal.wrong_number_of_plugs }
+  if puzzle.lookalike(clue, hidden) is some(other) { fail Refusal.swings_like(other) }
+  puzzle.first_fair(clue, [hidden]) else fail Refusal.tumbles_like_another
+}
