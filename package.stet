@@ -6,6 +6,7 @@ limits site
 
   // Before the toss, a view learns of the hidden plugs only from `game.sight`, or by swinging the log.
   only site/src/game, site/src/season may use site/src/puzzle.deal, site/src/puzzle.Deal.new
+  only site/src/game may use site/src/link.open
   only site/src/puzzle may use site/src/deck.card
   only site/src/views/swing may use site/src/game.original_body
 

@@ -2,6 +2,7 @@ import widgets/dialog
 import widgets/tabs
 import ./game
 import ./puzzle { Level }
+import ./views/back
 import ./views/bench
 import ./views/finale
 import ./views/help
@@ -12,26 +13,29 @@ import ./views/verdict
 import ./words
 
 // No handler, not even one that's added later, writes the save except by making a move.
-claim never uses Storage.set except [game.play]
+claim never uses Storage.set except [game.play_own]
 
 view Page() {
   <div class="page">
     <header class="masthead">
       <h1>"The Loaded Caber"</h1>
+      // No level is selected on a friend's log, so that any of them can be chosen.
       <tabs.Tabs
         id="levels"
         aria-label="Level"
-        items={Level.all}
-        selected={game.level}
-        on.select={game.choose_level(value)}
+        items={Level.all.map(level => some(level))}
+        selected={if game.is_friends_log { none } else { some(game.level) }}
+        on.select={if value is some(level) { game.choose_level(level) }}
       >
-        view label(level) { "{level.title}" }
+        view label(item) {
+          if item is some(level) { "{level.title}" }
+        }
       </tabs.Tabs>
       <help.HelpButton/>
     </header>
-    <tabs.Panel id="levels" class="stage">
+    <tabs.Panel id="levels" class="stage" aria-label={if game.is_friends_log { "A friend's log" }}>
       // The key starts the rig and the toss afresh for each log.
-      <Stage key="{game.level.name} {game.log_number}"/>
+      <Stage key={game.log_key}/>
     </tabs.Panel>
     <dialog.ConfirmDialog/>
   </div>
@@ -45,21 +49,16 @@ view Workshop() {
   <main class="workshop">
     <div class="brief">
       <p class="clue" id="clue" tabindex="-1">
-        <strong>"Log {game.log_number} has been doctored."</strong>
+        <strong>
+          if game.is_friends_log {
+            "A friend has doctored this log."
+          } else {
+            "Log {game.log_number} has been doctored."
+          }
+        </strong>
         " {words.clue_text(game.sight.clue)}"
       </p>
-      if game.is_save_unreadable {
-        <p class="alert warning" role="alert">
-          "Your saved game couldn't be read, so this is a new one."
-        </p>
-      }
-      <div class="standing">
-        if not game.results.is_empty() { <p class="score">{words.score(game.results)}</p> }
-        if not game.earned.is_empty() { <p class="total">{words.total(game.earned)}</p> }
-        <span class="badge primary worth" aria-live="polite" aria-atomic="true">
-          "Worth {words.points_text(game.prices.worth)}"
-        </span>
-      </div>
+      if game.is_friends_log { <back.BackButton class="small"/> } else { <Standing/> }
     </div>
     <swing.SwingPanel/>
     <plot.ChartPanel/>
@@ -67,4 +66,19 @@ view Workshop() {
     <notebook.NotebookPanel/>
     <verdict.VerdictPanel/>
   </main>
+}
+
+view Standing() {
+  if game.is_save_unreadable {
+    <p class="alert warning" role="alert">
+      "Your saved game couldn't be read, so this is a new one."
+    </p>
+  }
+  <div class="standing">
+    if not game.results.is_empty() { <p class="score">{words.score(game.results)}</p> }
+    if not game.earned.is_empty() { <p class="total">{words.total(game.earned)}</p> }
+    <span class="badge primary worth" aria-live="polite" aria-atomic="true">
+      "Worth {words.points_text(game.prices.worth)}"
+    </span>
+  </div>
 }

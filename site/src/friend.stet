@@ -2,6 +2,8 @@
 import ./clue { Clue }
 import ./loading { Loading, lead_weight, plug_count }
 import ./puzzle { Puzzle }
+import ./round { Round }
+import ./season { Move }
 
 const most_plugs = 3
 
@@ -19,4 +21,15 @@ pub fn doctor(hidden: Loading) -> Puzzle {
   if not 1 <= clue.plugs <= most_plugs { fail Refusal.wrong_number_of_plugs }
   if puzzle.lookalike(clue, hidden) is some(other) { fail Refusal.swings_like(other) }
   puzzle.first_fair(clue, [hidden]) else fail Refusal.tumbles_like_another
+}
+
+// A round that was kept from some other link is no part of this log.
+pub fn resume(kept: Round?, sent: Puzzle) -> Round {
+  if kept is some(round) and round.puzzle == sent { round } else { Round(sent) }
+}
+
+// A move does just what it does on any other log, but there's no next log to go on to.
+pub fn after(take round: Round, move: Move) -> Round {
+  if not round.is_tossed { season.apply(move, edit round) }
+  round
 }

@@ -1,10 +1,15 @@
 // The state that the whole page shares. The round follows from the saved season, so a reload or a
-// second tab shows the same one, and doesn't give a second toss.
+// second tab shows the same one, and doesn't give a second toss. A friend's log comes from the
+// address instead, and its round is kept only in this tab.
+import router
 import storage
 import ./caber { Body, Peg }
 import ./evidence { Evidence }
+import ./friend
+import ./link
 import ./loading { Pounds, Slot }
 import ./puzzle { Deal, Level }
+import ./round { Round }
 import ./season { Move, Season }
 import ./sight { Sight }
 
@@ -20,16 +25,37 @@ pub live log_number = @progress.log_number()
 pub live results = @progress.results
 pub live earned = @progress.earned
 
+live friends_puzzle = link.open(router.fragment())
+pub live is_friends_log = @friends_puzzle is not none
+
+// This differs for every log, whether it's the player's own or a friend's.
+pub live log_key = if @is_friends_log { router.fragment() } else { "{@level.name} {@log_number}" }
+
+// The round that the last move on a friend's log left. It's forgotten when that log is.
+var friends_round: Round? = none
+
+task start_over {
+  restart on router.fragment()
+
+  @friends_round = none
+}
+
 // These stay the same while the twin is loaded, so the searches aren't run again for each pound.
 live order = @progress.order
 live dealt = Deal(@level, @log_number, @order)
+live puzzle = @friends_puzzle else @dealt.puzzle
 live timed = @shown_round.timed
 live drilled = @round.drilled
-pub live allowed = @dealt.puzzle.clue.loadings()
-live evidence = Evidence(@dealt.puzzle, @timed, @drilled)
+pub live allowed = @puzzle.clue.loadings()
+live evidence = Evidence(@puzzle, @timed, @drilled)
 
 // The round holds the hidden plugs, so the views get it only once it has been tossed.
-live round = @progress.resume(@dealt.puzzle)
+live round = if @is_friends_log {
+  friend.resume(@friends_round, @puzzle)
+} else {
+  @progress.resume(@puzzle)
+}
+
 pub live tossed_round = if @round.is_tossed { some(@round) } else { none }
 live shown_round = @round.awaiting(@awaited_peg)
 pub live sight = Sight(@shown_round, @evidence)
@@ -40,7 +66,7 @@ pub live prices = @round.prices()
 
 // The rig needs this to swing the log, and package.stet keeps it from every other view.
 pub fn original_body() -> Body { @hidden_body }
-live hidden_body = caber.body_of(@dealt.puzzle.hidden)
+live hidden_body = caber.body_of(@puzzle.hidden)
 
 // The slot that the pointer or the focus is on.
 pub var pointed_slot: Slot? = none
@@ -70,10 +96,20 @@ pub fn toss() { play(:toss(@round.twin)) }
 
 pub fn next_log() { play(:next_log) }
 
-pub fn choose_level(chosen: Level) { play(:choose_level(chosen)) }
+pub fn choose_level(chosen: Level) {
+  if @is_friends_log { leave_friends_log() }
+  play_own(:choose_level(chosen))
+}
+
+// The code is taken out of the address, so that a reload stays in the player's own game.
+pub fn leave_friends_log() { router.push("/") }
+
+fn play(move: Move) {
+  if @is_friends_log { @friends_round = friend.after(@round, move) } else { play_own(move) }
+}
 
 // The move is made on the newest save, which this tab may not have heard of.
-fn play(move: Move) {
+fn play_own(move: Move) {
   seen = @dealt
   @saved.change(it => it.make(move, seen))
 }

@@ -31,6 +31,11 @@ pub fn open_timed(level: Str, letters: [Str]) -> BrowserTab {
   tab
 }
 
+// Pours each (slot number, pounds) into the twin.
+pub fn load(tab: BrowserTab, plugs: [(Int, Int)]) {
+  for (number, pounds) in plugs { tab.type("Slot {number}", "{pounds}") }
+}
+
 // Each peg in the notebook, followed by the log's time from it.
 pub fn log_times(tab: BrowserTab) -> List<Text> { tab.texts(css(".notebook td:nth-child(-n + 2)")) }
 

@@ -213,7 +213,7 @@ fn Progress.after(self, move: Move, puzzle: Puzzle) -> Progress {
   @keeping(round)
 }
 
-fn apply(move: Move, edit round: Round) {
+pub fn apply(move: Move, edit round: Round) {
   require not round.is_tossed
   claim leads_to(move, old round, round) and identical(round.puzzle, old round.puzzle)
   claim round.remembers(old round)

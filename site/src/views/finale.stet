@@ -5,6 +5,7 @@ import ../game
 import ../puzzle { Level }
 import ../round { Round }
 import ../toss
+import ./back
 import ./field
 import ./frames
 import ./outcome
@@ -52,9 +53,13 @@ pub view Finale(round: Round) {
     <section class="panel result" id="result" tabindex="-1" aria-label="Result" aria-live="polite">
       if @is_over {
         <outcome.Outcome round={round} original={@original} twin={@twin}>
-          <button class="primary" on.click={go_on(game.level)}>"Next log"</button>
-          if round.is_won() and game.level.next() is some(harder) {
-            <button on.click={go_on(harder)}>"Move up to {harder.title}"</button>
+          if game.is_friends_log {
+            <back.BackButton class="primary"/>
+          } else {
+            <button class="primary" on.click={go_on(game.level)}>"Next log"</button>
+            if round.is_won() and game.level.next() is some(harder) {
+              <button on.click={go_on(harder)}>"Move up to {harder.title}"</button>
+            }
           }
           <button class="ghost" on.click={@seconds = 0.0}>
             <Icon name={icons.rotate_ccw}/>"Watch again"
@@ -63,6 +68,7 @@ pub view Finale(round: Round) {
       } else {
         <p class="suspense">"The same run, and the same heave…"</p>
         <button on.click={@seconds = F64.infinity()}>"Skip to the result"</button>
+        if game.is_friends_log { <back.BackButton class="ghost"/> }
       }
     </section>
   </main>

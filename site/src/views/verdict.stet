@@ -2,7 +2,6 @@
 import widgets/dialog
 import ../game
 import ../loading { Loading }
-import ../puzzle { Level }
 import ../words
 
 fn confirm_guess() -> Bool {
@@ -16,7 +15,7 @@ fn confirm_guess() -> Bool {
 }
 
 // What a toss would commit the player to.
-fn answer() -> (Level, Int, Loading) { (game.level, game.log_number, game.sight.twin) }
+fn answer() -> (Text, Loading) { (game.log_key, game.sight.twin) }
 
 pub view VerdictPanel() {
   live advice = game.sight.advice
