@@ -1,6 +1,7 @@
 import widgets/dialog
 import widgets/tabs
 import ./game
+import ./points { Points }
 import ./puzzle { Level }
 import ./views/back
 import ./views/bench
@@ -58,7 +59,8 @@ view Workshop() {
         </strong>
         " {words.clue_text(game.sight.clue)}"
       </p>
-      if game.is_friends_log { <back.BackButton class="small"/> } else { <Standing/> }
+      if game.prices is some(prices) { <Standing worth={prices.worth}/> }
+      if game.is_friends_log { <back.BackButton class="small"/> }
     </div>
     <swing.SwingPanel/>
     <plot.ChartPanel/>
@@ -68,7 +70,7 @@ view Workshop() {
   </main>
 }
 
-view Standing() {
+view Standing(worth: Points) {
   if game.is_save_unreadable {
     <p class="alert warning" role="alert">
       "Your saved game couldn't be read, so this is a new one."
@@ -78,7 +80,7 @@ view Standing() {
     if not game.results.is_empty() { <p class="score">{words.score(game.results)}</p> }
     if not game.earned.is_empty() { <p class="total">{words.total(game.earned)}</p> }
     <span class="badge primary worth" aria-live="polite" aria-atomic="true">
-      "Worth {words.points_text(game.prices.worth)}"
+      "Worth {words.points_text(worth)}"
     </span>
   </div>
 }

@@ -1,6 +1,9 @@
 // Playing a log that a friend has sent.
 import test_tabs { BrowserTab, css, open_blank_tab, open_tab, role, wait }
-import ./helpers { drill, findings, load, log_times, open_timed, time_from, toss_on_a_guess }
+import ./helpers {
+  drill, findings, load, log_times, open_timed, save_text, time_from, toss_on_a_guess,
+}
+import ./season { Progress }
 
 with test_tabs
 
@@ -79,6 +82,37 @@ test "a friend's log can be lost, and a reload starts it over" {
   expect clue(tab)
     == "A friend has doctored this log. It hides 2 plugs of lead, weighing 12 lb in all."
   expect is_untouched(tab)
+}
+
+// The chart's "balance point" is the only point that isn't a score.
+fn words_about_points(tab: BrowserTab) -> List<Text> {
+  page = tab.texts(css(".page")).join("").lower_ascii().replace("balance point", "")
+  words: List<Text> = ["point", "worth", "cost", "free", "earn", "solved"]
+  words.filter(word => page.contains(word))
+}
+
+test "a friend's log never shows a worth, a price, points or a score" {
+  set_time_limit(120s)
+  tab = open_blank_tab()
+  tab.set_frame_rate(4)
+  tab.store(:local, "loaded-caber", save_text(:novice, Progress { results: [true], earned: [9] }))
+  tab.visit(three_plugs)
+  last_plug = each((6, 7), (7, 7))
+  always(
+    () => words_about_points(tab).is_empty(),
+    () => {
+      for letter in ["A", "C"] { time_from(tab, letter) }
+      drill(tab, 1)
+      tab.click("Hint")
+      load(tab, [(2, 6), last_plug])
+      tab.click("Toss the caber")
+      if last_plug != (6, 7) { tab.click("Toss anyway") }
+      tab.click("Skip to the result")
+    },
+  )
+
+  tab.click("Back to my logs")
+  expect words_about_points(tab) == ["point", "worth", "cost", "free", "solved"]
 }
 
 test "winning a friend's log changes nothing in the player's own game, in any tab" {

@@ -61,8 +61,9 @@ live shown_round = @round.awaiting(@awaited_peg)
 pub live sight = Sight(@shown_round, @evidence)
 pub live twin_body = caber.body_of(@round.twin)
 
-// A peg is paid for as soon as the log is hung from it, so these don't wait for its stopwatch.
-pub live prices = @round.prices()
+// A peg is paid for as soon as the log is hung from it, so these don't wait for its stopwatch. A
+// friend's log is just for fun, and has none.
+pub live prices = if @is_friends_log { none } else { some(@round.prices()) }
 
 // The rig needs this to swing the log, and package.stet keeps it from every other view.
 pub fn original_body() -> Body { @hidden_body }

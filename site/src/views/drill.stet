@@ -24,7 +24,11 @@ pub view Drillings() {
     <h3 id="drill-title">
       <Icon name={icons.drill}/>"Drill the log"
       <small>
-        if @is_timed { "A slot {words.price(game.prices.drilling)}" } else { "Time a swing first" }
+        if not @is_timed {
+          "Time a swing first"
+        } else if game.prices is some(prices) {
+          "A slot {words.price(prices.drilling)}"
+        }
       </small>
     </h3>
     <div class="corks" role="group" aria-labelledby="drill-title">
@@ -69,7 +73,8 @@ view Question(slot: Slot, opened_by: Tap, on.close) {
   >
     <h2 id="drill-question">"Drill slot {slot + 1}?"</h2>
     <p id="drill-detail">
-      "You'll see what's in it, and the twin's slot will be locked to match. {words.drilling_terms(game.prices)}"
+      "You'll see what's in it, and the twin's slot will be locked to match."
+      if game.prices is some(prices) { " {words.drilling_terms(prices)}" }
     </p>
     <div class="confirm-buttons">
       <button autofocus on.click={on.close()}>"Leave it"</button>

@@ -32,8 +32,14 @@ pub view NotebookPanel() {
         if game.sight.hint is some(slot) {
           <span class="badge warning hint">"Hint: slot {slot + 1} has a plug"</span>
         } else if game.sight.offers_hint() {
-          <small id="hint-price">"A hint {words.price(game.prices.hint)}"</small>
-          <button class="ghost small" aria-describedby="hint-price" on.click={game.ask_for_hint()}>
+          if game.prices is some(prices) {
+            <small id="hint-price">"A hint {words.price(prices.hint)}"</small>
+          }
+          <button
+            class="ghost small"
+            aria-describedby={if game.prices is not none { "hint-price" }}
+            on.click={game.ask_for_hint()}
+          >
             <Icon name={icons.lightbulb}/>"Hint"
           </button>
         }

@@ -1,5 +1,6 @@
 // How the toss went, with both logs opened up to show their lead.
 import ../caber
+import ../game
 import ../loading { Loading }
 import ../round { Round }
 import ../toss { Flight }
@@ -20,7 +21,7 @@ pub view Outcome(round: Round, original: Flight, twin: Flight, children: view())
         "{words.parting(twin.ending, toss.widest_gap(original, twin))} From peg {peg.letter}, your twin swings {words.lag(lag)}."
       </p>
     }
-    <p class="earnings">{words.earnings(round.earned())}</p>
+    if not game.is_friends_log { <p class="earnings">{words.earnings(round.earned())}</p> }
     <div class="row">children()</div>
   </div>
   <div class="cutaways">

@@ -49,13 +49,15 @@ pub view SwingPanel() {
       </button>
     </header>
     <PegPicker hung={@rig.peg} on.pick={move_to(value)}/>
-    <p class="peg-price" id="peg-price">
-      if @rig.peg is none and game.sight.timings.is_empty() {
-        "The first peg is free. Each new one then {words.price(points.peg_price)}."
-      } else {
-        "A new peg {words.price(game.prices.peg)}. Using one again is free."
-      }
-    </p>
+    if game.prices is some(prices) {
+      <p class="peg-price" id="peg-price">
+        if @rig.peg is none and game.sight.timings.is_empty() {
+          "The first peg is free. Each new one then {words.price(points.peg_price)}."
+        } else {
+          "A new peg {words.price(prices.peg)}. Using one again is free."
+        }
+      </p>
+    }
     <Scene rig={@rig}/>
   </section>
 }
@@ -74,7 +76,7 @@ view PegPicker(hung: Peg?, on.pick: Peg) {
         class.timed={game.sight.has_timed(peg)}
         style.left="{F64(peg.position + 4) / 2.0}%"
         aria-label="Hang from peg {peg.letter}"
-        aria-describedby="peg-price"
+        aria-describedby={if game.prices is not none { "peg-price" }}
         aria-pressed={hung == peg}
         on.click={on.pick(peg)}
       >
