@@ -58,6 +58,7 @@ html, body { background: var(--paper) }
 .masthead h1 { margin: 0; font-size: 1.875rem; line-height: 1.1 }
 
 .masthead [role="tablist"] { margin: 0 0 0 auto }
+.page > .alert { margin: 0; padding-block: 0.25rem }
 .stage { flex: 1; display: flex; flex-direction: column; margin: 0; padding: 0 }
 
 .workshop {

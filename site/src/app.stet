@@ -34,6 +34,10 @@ view Page() {
       </tabs.Tabs>
       <help.HelpButton/>
     </header>
+    // This is outside the stage, since the player's own log may have been tossed.
+    if game.is_link_unplayable {
+      <p class="alert warning" role="alert">"That link isn't a log that can be played."</p>
+    }
     <tabs.Panel id="levels" class="stage" aria-label={if game.is_friends_log { "A friend's log" }}>
       // The key starts the rig and the toss afresh for each log.
       <Stage key={game.log_key}/>

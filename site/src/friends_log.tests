@@ -229,3 +229,49 @@ test "a save that can't be read is left alone by a friend's log, and mentioned o
   expect tab.texts(role(:alert)) == ["Your saved game couldn't be read, so this is a new one."]
   expect tab.stored(:local, "loaded-caber") == "oops"
 }
+
+const refusal = "That link isn't a log that can be played."
+
+test "a link that can't be played opens the player's own game, and says so until their next move" {
+  own = open_timed("Amateur", ["D"])
+  save = own.stored(:local, "loaded-caber")
+
+  // After those that are cut short come one with a slip, one with four plugs, and an unfair one.
+  tab = open_link(
+    each("/#11e44a769b", "/#1", "/#11e44a769bb", "/#19a987374c6", "/#61d5393b0dc", "/#%E0%A4%A")
+  )
+  expect tab.texts(role(:alert)) == [refusal] and tab.texts(css(".peg-chip")) == ["D"]
+  expect clue(tab) == "Log 1 has been doctored. It hides 2 plugs of lead, weighing 9 lb in all."
+  tab.click("How to play")
+  tab.click("Got it")
+  wait(60s)
+  expect tab.is_visible(refusal) and tab.stored(:local, "loaded-caber") == save
+  tab.click("Hang from peg A")
+  expect not tab.is_visible(refusal)
+  wait(6s)
+  expect tab.texts(css(".peg-chip")) == ["D", "A"]
+  tab.reload()
+  expect not tab.is_visible(refusal)
+}
+
+test "a bad link is mentioned over a log that has been tossed, and an ordinary visit isn't" {
+  tab = open_tab("/?from=a-friend")
+  expect not tab.is_visible(refusal)
+  load(tab, [(5, 7)])
+  toss_on_a_guess(tab)
+  tab.visit("/#11e44a769b")
+  tab.click("Skip to the result")
+  expect tab.texts(role(:alert)) == [refusal]
+  tab.click("Next log")
+  expect not tab.is_visible(refusal) and clue(tab).starts_with("Log 2 ")
+}
+
+test "the move that clears a bad link's message leaves the focus and the page where they are" {
+  set_time_limit(120s)
+  tab = open_link("/#11e44a769b")
+  tab.resize(390, 600)
+  tab.press_in("Slot 3", "up")
+  tab.press("up")
+  expect not tab.is_visible(refusal) and tab.value("Slot 3") == "2"
+  expect 0.0 <= tab.bounding_box("Slot 3").y < 600.0
+}

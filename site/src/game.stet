@@ -27,6 +27,7 @@ pub live earned = @progress.earned
 
 live friends_puzzle = link.open(router.fragment())
 pub live is_friends_log = @friends_puzzle is not none
+pub live is_link_unplayable = not router.fragment().is_empty() and not @is_friends_log
 
 // This differs for every log, whether it's the player's own or a friend's.
 pub live log_key = if @is_friends_log { router.fragment() } else { "{@level.name} {@log_number}" }
@@ -111,6 +112,8 @@ fn play(move: Move) {
 
 // The move is made on the newest save, which this tab may not have heard of.
 fn play_own(move: Move) {
+  // A bad link's message goes with it, so that a reload doesn't bring that back.
+  if @is_link_unplayable { router.replace("/") }
   seen = @dealt
   @saved.change(it => it.make(move, seen))
 }
