@@ -1,6 +1,7 @@
 // How the page puts figures into words.
 import ./clue { Clue }
 import ./evidence { Advice }
+import ./friend { Refusal }
 import ./loading { Loading, heaviest_plug }
 import ./points { Points, Prices, drill_price, least_worth }
 import ./toss { Ending }
@@ -108,6 +109,15 @@ pub fn loading_text(plugs: Loading) -> Text {
   }
 
   parts.join(", ")
+}
+
+pub fn refusal(why: Refusal) -> Text {
+  remedy = "Move a plug or change its weight, and try again."
+  match why {
+    :wrong_number_of_plugs => "A twin needs one to three plugs to be sent."
+    :swings_like(other) => "The pegs can't clearly tell it from a log with {loading_text(other)}, so your friend would have to guess. {remedy}"
+    :tumbles_like_another => "A wrong answer would tumble within two feet of it, so the toss wouldn't show your friend that they'd lost. {remedy}"
+  }
 }
 
 pub fn victory(pegs: Int, drillings: Int, is_hinted: Bool) -> Text {

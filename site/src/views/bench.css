@@ -1,6 +1,7 @@
 .bench { container-type: inline-size }
 .bench header { flex-wrap: wrap }
 .bench header .row { --gap: 0.375rem }
+.bench > footer { display: flex; justify-content: end; margin: 0.125rem 0 -0.375rem }
 .tally { font-size: 0.8125rem; font-variant-numeric: tabular-nums }
 
 /* The log is 9% as high as it's wide, and each slot's column stands where that slot really is. */

@@ -5,6 +5,7 @@ import ../game
 import ../loading { Pounds, Slot, heaviest_plug }
 import ../words
 import ./log
+import ./send
 
 pub view BenchPanel() {
   live twin = game.sight.twin
@@ -35,6 +36,7 @@ pub view BenchPanel() {
       for slot, pounds in @twin key slot { <SlotColumn slot={slot} pounds={pounds}/> }
       <span class="end-name butt" aria-hidden="true">"butt"</span>
     </div>
+    <footer><send.SendButton/></footer>
   </section>
 }
 

@@ -1,0 +1,104 @@
+import test_tabs { BrowserTab, css, open_blank_tab, open_tab, role, wait }
+import ../helpers { drill, load, open_timed }
+
+with test_tabs
+
+// Returns the link's address within the site.
+fn send(tab: BrowserTab) -> Text {
+  tab.click("Send to a friend")
+  link = tab.value("Link")
+  tab.click("Close")
+  link.strip_prefix("https://page.test") else panic("{link} is on another site")
+}
+
+// friends_log.tests plays these links.
+test "a twin is sent whatever the sender's clue is, and that changes nothing in their game" {
+  sent: List<(Text, List<(Int, Int)>, Text, Text)> = [
+    ("Champion", [(6, 9)], "/#7051ea41056", "1 plug of lead, weighing from 1 to 9 lb"),
+    ("Open", [(1, 4), (5, 8)], "/#082e0795fd5", "2 plugs of lead, weighing 12 lb in all"),
+    ("Novice", [(1, 5), (2, 6), (6, 7)], "/#11e44a769ba", "3 plugs of lead, weighing 18 lb in all"),
+  ]
+
+  (level, plugs, address, clue) = each(sent)
+  tab = open_tab("/?from=somewhere")
+  tab.click(level)
+  load(tab, plugs)
+  (save, screen) = (tab.stored(:local, "loaded-caber"), tab.screen())
+  expect send(tab) == address
+  expect tab.stored(:local, "loaded-caber") == save and tab.screen() == screen
+  expect tab.is_visible("Worth 10 points")
+  friend = open_tab(address, browser: "friend")
+  expect friend.texts(css(".clue")) == ["A friend has doctored this log. It hides {clue}."]
+}
+
+test "a twin that can't be sent gets a reason, and no link" {
+  needs = "A twin needs one to three plugs to be sent."
+  remedy = "Move a plug or change its weight, and try again."
+  refused: List<(List<(Int, Int)>, Text)> = [
+    ([], needs),
+    ([(1, 1), (2, 2), (3, 3), (4, 4)], needs),
+    (
+      [(1, 5), (5, 5), (6, 5)],
+      "The pegs can't clearly tell it from a log with 2 lb in slot 1, 5 lb in slot 2, 8 lb in slot 6, so your friend would have to guess. {remedy}",
+    ),
+    (
+      [(1, 2), (5, 2), (9, 8)],
+      "A wrong answer would tumble within two feet of it, so the toss wouldn't show your friend that they'd lost. {remedy}",
+    ),
+  ]
+
+  (plugs, reason) = each(refused)
+  tab = open_tab("/")
+  load(tab, plugs)
+  tab.click("Send to a friend")
+  expect tab.texts(css("dialog p")) == [reason] and tab.count(css("dialog input")) == 0
+  tab.click("Close")
+  tab.click("Plug slot 8")
+  tab.click("Empty")
+  load(tab, [(6, 9)])
+  expect send(tab) == "/#7051ea41056"
+}
+
+test "a drilled plug is sent with the rest of the twin" {
+  tab = open_timed("Amateur", ["A"])
+  drill(tab, 6)
+  load(tab, [(1, 2)])
+  expect send(tab) == "/#{link.code_for([2, 0, 0, 0, 0, 5, 0, 0, 0])}"
+}
+
+test "a twin can be sent from a friend's log, and the link is the twin's and not that log's" {
+  tab = open_tab("/#11e44a769ba")
+  load(tab, [(6, 9)])
+  expect send(tab) == "/#7051ea41056" and tab.address() == "/#11e44a769ba"
+}
+
+test "the link can be copied by keyboard alone" {
+  tab = open_tab("/")
+  load(tab, [(6, 9)])
+  tab.press_in("Slot 9", "tab")
+  tab.press("enter")
+  expect tab.is_focused("Copy link") and tab.copied() is none
+  tab.press("enter")
+  expect tab.copied() == "https://page.test/#7051ea41056"
+  expect tab.texts(css("dialog [role=status]")) == ["Copied."]
+  tab.press("escape")
+  expect tab.count(role(:dialog)) == 0 and tab.is_focused("Send to a friend")
+}
+
+test "the link can be copied on a small phone" {
+  set_time_limit(120s)
+  tab = open_blank_tab()
+  tab.add_touch_screen()
+  tab.resize(320, 568)
+  tab.visit("/")
+  load(tab, [(6, 9)])
+  tab.tap("Send to a friend")
+  box = tab.bounding_box(css("dialog"))
+  expect box.x >= 0.0
+    and box.x + box.width <= 320.0
+    and box.y >= 0.0
+    and box.y + box.height <= 568.0
+  wait(1s)  // The button comes up under the finger, and ignores the second half of a double tap.
+  tab.tap("Copy link")
+  expect tab.copied() == "https://page.test/#7051ea41056"
+}
