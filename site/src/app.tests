@@ -121,6 +121,7 @@ test "the help opens and closes" {
   tab.click("How to play")
   expect tab.has_text(css("dialog"), "You get one toss.")
   expect tab.has_text(css("dialog"), "The hint costs 1, and each drilling 2")
+  expect tab.has_text(css("dialog"), "“Send to a friend” gives you a link")
   tab.click("Got it")
   expect tab.count(css("dialog")) == 0
 }
@@ -170,6 +171,23 @@ test "pressing an ingot, or dragging to one, pours up to that ingot" {
   tab.pointer_up()
   tab.press("up")
   expect tab.count(css(".poured")) == 2
+}
+
+test "the slots stay where they are when the tally of weight goes over" {
+  set_time_limit(120s)
+  tab = open_tab("/")
+  tab.click("Champion")
+  tab.type("Slot 1", "5")
+  tab.type("Slot 2", "6")
+  for width in [320, 430, 450, 480, 800, 1150, 1200] {
+    tab.resize(width, 800)
+    tops = ["3", "4"].map(pounds => {
+      tab.type("Slot 6", pounds)
+      tab.bounding_box(css(".slots")).y - tab.bounding_box(css(".bench")).y
+    })
+
+    expect tops[0] == tops[1] and not tab.overflows_horizontally(css(".bench"))
+  }
 }
 
 test "random play breaks nothing" {

@@ -39,6 +39,10 @@ pub view HelpButton() {
         <strong>"Points."</strong>
         " A log starts at 10 points. Each peg after the first costs 1, though using one again is free. The hint costs 1, and each drilling 2, even of an empty slot. The worth never falls below 1, and you can still get help then. A win earns the log's worth and a loss earns nothing, and “Next log” adds that to the level's score."
       </p>
+      <p>
+        <strong>"Dare a friend."</strong>
+        " Load your twin with one to three plugs, and “Send to a friend” gives you a link to a log that hides them. Sending is free, but the log has to be as fair as any other, and the page says why if it isn't. A friend's log is just for fun. It has no points and isn't saved, so a reload starts it over. “Back to my logs”, or choosing a level, returns to your own game."
+      </p>
       <footer><button class="primary" on.click={@is_open = false}>"Got it"</button></footer>
     </dialog.Dialog>
   }
