@@ -5,6 +5,7 @@
 // slot 7. The first Champion log has 7, 1 and 6 lb in slots 1, 5 and 9.
 import json
 import test_tabs { BrowserTab, css, open_blank_tab, wait }
+import ./clue { Clue }
 import ./loading { Loading }
 import ./puzzle { Level }
 import ./season { Progress }
@@ -72,4 +73,10 @@ pub fn watch_toss(level: Level, log_number: Int, twin: Loading) -> BrowserTab {
   tab.store(:local, "loaded-caber", save_text(level, progress))
   tab.visit("/")
   tab
+}
+
+// The clue with the most lead in each level, and the two with the most that a friend can send.
+pub fn heaviest_clues() -> List<Clue> {
+  Level.all.map(level => Clue { plugs: level.plugs, lead: level.totals.max() })
+    + [Clue { plugs: 2, lead: 18 }, Clue { plugs: 3, lead: 27 }]
 }

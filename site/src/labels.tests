@@ -1,3 +1,4 @@
+import ./clue { Clue }
 import ./loading { Loading }
 import ./puzzle { Level }
 
@@ -22,9 +23,14 @@ fn expect_apart(frame: Frame, twin: Point, hidden: Loading) {
   }
 }
 
+// A friend's log can have any total weight.
+fn friends_clues(plugs: Int) -> List<Clue> {
+  List.filled_by(8 * plugs + 1, extra => Clue { plugs, lead: plugs + extra })
+}
+
 test "with six curves and a twin that's one slot out, every label has a place of its own" {
   set_time_limit(120s)
-  for clue in each(Level.all).clues() {
+  for clue in each(Level.all.map(level => level.clues()) + [friends_clues(2), friends_clues(3)]) {
     allowed = clue.loadings()
     around = Frame.around(allowed.map(chart.point_of)).including(chart.point_of(loading.bare()))
     for i in 0..allowed.size by 13 {

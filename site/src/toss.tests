@@ -1,6 +1,5 @@
-import ./clue { Clue }
+import ./helpers { heaviest_clues }
 import ./loading { Loading, Pounds }
-import ./puzzle { Level }
 
 fn body_with(pounds: [Pounds; 9]) -> Body {
   loaded: Loading = pounds.map(it => it)
@@ -39,8 +38,7 @@ test "a twin that's far too light spins past its butt and lands on its tip" {
 
 // The page says that a twin which lands on its tip has spun too far, so none may spin too little.
 test "under its clue's softest heave, every twin gets past level before it lands" {
-  level = each(Level.all)
-  twins = Clue { plugs: level.plugs, lead: level.totals.max() }.loadings().map(caber.body_of)
+  twins = each(heaviest_clues()).loadings().map(caber.body_of)
   softest = twins.map(perfect_heave).min() else panic("a clue allows some loading")
   expect twins.all(twin => landing(twin, softest).angle > pi / 2.0)
 }

@@ -1,8 +1,6 @@
 import test_tabs { BrowserTab, css, open_blank_tab, open_tab, wait }
-import ../clue { Clue }
-import ../helpers { attribute, number, numbers, toss_on_a_guess, watch_toss }
+import ../helpers { attribute, heaviest_clues, number, numbers, toss_on_a_guess, watch_toss }
 import ../loading { Loading }
-import ../puzzle { Level }
 
 with test_tabs
 
@@ -17,13 +15,12 @@ test "a twin that's far too light stays in the picture at the top of its flight"
 }
 
 // The most lead needs the hardest heave and the softest, which send a twin the furthest astray.
-test "every twin that a level allows flies and falls within the picture" {
+test "every twin that a clue allows flies and falls within the picture" {
   set_time_limit(240s)
   tab = watch_toss(:novice, 1, [1, 0, 0, 0, 0, 0, 0, 0, 0])
   [left, top, width, _] = numbers(tab, ".field", "viewBox") else panic("a viewBox has four numbers")
   [lane_x, lane_y] = numbers(tab, ".lane.twin", "transform") else panic("a lane is only moved")
-  level = each(Level.all)
-  twins = Clue { plugs: level.plugs, lead: level.totals.max() }.loadings().map(caber.body_of)
+  twins = each(heaviest_clues()).loadings().map(caber.body_of)
   heaves = twins.map(toss.perfect_heave)
   heave = each(heaves.min(), heaves.max()) else panic("a clue allows some loading")
 
