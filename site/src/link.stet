@@ -43,7 +43,22 @@ fn plugs_in(code: Str) -> Loading? {
 
 // Anyone can make up a code, so its log is checked just as it was for the sender.
 pub fn open(code: Str) -> Puzzle? {
+  // A log has just one code, so no other text opens it.
+  claim if result is some(opened) {
+    code == code_for(opened.hidden) and opened.clue == friend.clue_for(opened.hidden)
+  }
+
+  claim every twin: Loading {
+    if plugs_in(code) == twin { (result is not none) == friend.can_be_sent(twin) }
+  }
+
   plugs = try plugs_in(code)
+  prove every twin: Loading {
+    if plugs == twin { friend.can_be_sent(plugs) == friend.can_be_sent(twin) }
+  } by {
+    friend.equal_twins_fare_alike(plugs, twin)
+  }
+
   some(friend.doctor(plugs)) catch _ { none }
 }
 
@@ -55,4 +70,24 @@ pub proof fn a_code_reads_back(plugs: Loading) {
   prove 0 <= number < 1_000_000_000 and digits_of(number) == plugs
   prove unscrambled(scrambled(number)) == number
   prove code_for(plugs).bytes.parse_digits(16) == scrambled(number)
+}
+
+// A twin's link opens just if the twin could be sent, and then it's the very log that was sent.
+pub proof fn a_link_opens_what_was_sent(twin: Loading) {
+  claim if open(code_for(twin)) returns opened {
+    (opened is not none) == friend.can_be_sent(twin)
+      and if opened is some(log) { log.hidden == twin and log.clue == friend.clue_for(twin) }
+  }
+
+  a_code_reads_back(twin)
+  named = plugs_in(code_for(twin)) else return
+  friend.equal_twins_fare_alike(named, twin)
+}
+
+// A link that has been cut short, or added to, never opens some other log.
+pub proof fn only_a_whole_code_opens(twin: Loading, text: Str) {
+  require text.size != code_for(twin).size
+  claim open(text) is none
+
+  a_code_reads_back(twin)
 }

@@ -54,13 +54,13 @@ pub type Puzzle { pub readonly clue: Clue, pub readonly hidden: Loading }
     }
   }
 
-spec fn differ_clearly(one: Loading, other: Loading) -> Bool {
+pub spec fn differ_clearly(one: Loading, other: Loading) -> Bool {
   opaque
 
   any peg in Peg.all { (caber.time(one, peg) - caber.time(other, peg)).abs() >= 10 }
 }
 
-spec fn is_fair(clue: Clue, hidden: Loading) -> Bool {
+pub spec fn is_fair(clue: Clue, hidden: Loading) -> Bool {
   clue.allows(hidden) and every other: Loading {
     if clue.allows(other) and other != hidden {
       differ_clearly(hidden, other) and toss.part_ways(caber.body_of(hidden), caber.body_of(other))
@@ -76,6 +76,14 @@ fn are_told_apart(one: Loading, other: Loading) -> Bool {
 
 // Another loading that the clue allows, and that no peg tells from this one.
 pub fn lookalike(clue: Clue, hidden: Loading) -> Loading? {
+  claim if result is some(other) {
+    clue.allows(other) and other != hidden and not differ_clearly(hidden, other)
+  } else {
+    every other: Loading {
+      if clue.allows(other) and other != hidden { differ_clearly(hidden, other) }
+    }
+  }
+
   clue.loadings().first_where(other => other != hidden and not are_told_apart(hidden, other))
 }
 

@@ -156,7 +156,7 @@ pub proof fn a_kept_round_resumes(progress: Progress, round: Round) {
 }
 
 // What each move does to a round that hasn't been tossed.
-spec fn leads_to(move: Move, was: Round, now: Round) -> Bool {
+pub spec fn leads_to(move: Move, was: Round, now: Round) -> Bool {
   now.is_tossed == (move == :toss(was.twin) and was.puzzle.clue.allows(was.twin))
     and now.hint
       == (if move is :ask_for_hint and was.hint is none { was.undrilled_plug() } else { was.hint })
