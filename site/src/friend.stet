@@ -1,5 +1,4 @@
 // A log that a player has doctored for a friend. It has to be as fair as one that's dealt.
-import ./caber
 import ./clue { Clue }
 import ./loading { Loading, lead_weight, plug_count }
 import ./puzzle { Puzzle }
@@ -26,17 +25,11 @@ pub spec fn can_be_sent(twin: Loading) -> Bool {
   1 <= plug_count(twin) <= 3 and puzzle.is_fair(clue_for(twin), twin)
 }
 
+// The prover needs this to go from a twin to the one that's read back from its link.
 pub proof fn equal_twins_fare_alike(one: Loading, other: Loading) {
   claim if one == other { can_be_sent(one) == can_be_sent(other) }
 
   if one != other { return }
-  prove identical(caber.body_of(one), caber.body_of(other))
-  prove identical(clue_for(one), clue_for(other))
-  prove every rival: Loading {
-    puzzle.differ_clearly(one, rival) == puzzle.differ_clearly(other, rival)
-  }
-
-  prove puzzle.is_fair(clue_for(one), one) == puzzle.is_fair(clue_for(one), other)
 }
 
 pub fn doctor(hidden: Loading) -> Puzzle {

@@ -1,3 +1,5 @@
+import ./caber
+
 test "the clue gives the number of plugs, and their weight if there's more than one" {
   expect doctor([0, 0, 0, 0, 0, 9, 0, 0, 0]).clue == Clue { plugs: 1 }
   expect doctor([4, 0, 0, 0, 8, 0, 0, 0, 0]).clue == Clue { plugs: 2, lead: 12 }
