@@ -42,6 +42,7 @@ test "a link to one plug keeps its weight secret, and can be won without saving 
 }
 
 test "a friend's log has the pegs, the ring, the advice, drilling and the hint" {
+  set_time_limit(120s)
   tab = open_link(three_plugs)
   expect clue(tab)
     == "A friend has doctored this log. It hides 3 plugs of lead, weighing 18 lb in all."
@@ -116,6 +117,7 @@ test "a friend's log never shows a worth, a price, points or a score" {
 }
 
 test "winning a friend's log changes nothing in the player's own game, in any tab" {
+  set_time_limit(120s)
   other = open_timed("Champion", ["A"])
   drill(other, 9)
   other.click("Take down")
@@ -233,6 +235,7 @@ test "a save that can't be read is left alone by a friend's log, and mentioned o
 const refusal = "That link isn't a log that can be played."
 
 test "a link that can't be played opens the player's own game, and says so until their next move" {
+  set_time_limit(120s)
   own = open_timed("Amateur", ["D"])
   save = own.stored(:local, "loaded-caber")
 

@@ -1,8 +1,8 @@
 // The state that the whole page shares. The round follows from the saved season, so a reload or a
 // second tab shows the same one, and doesn't give a second toss. A friend's log comes from the
 // address instead, and its round is kept only in this tab.
-import router
 import storage
+import ./address
 import ./caber { Body, Peg }
 import ./evidence { Evidence }
 import ./friend
@@ -25,18 +25,18 @@ pub live log_number = @progress.log_number()
 pub live results = @progress.results
 pub live earned = @progress.earned
 
-live friends_puzzle = link.open(router.fragment())
+live friends_puzzle = link.open(address.code)
 pub live is_friends_log = @friends_puzzle is not none
-pub live is_link_unplayable = not router.fragment().is_empty() and not @is_friends_log
+pub live is_link_unplayable = not address.code.is_empty() and not @is_friends_log
 
 // This differs for every log, whether it's the player's own or a friend's.
-pub live log_key = if @is_friends_log { router.fragment() } else { "{@level.name} {@log_number}" }
+pub live log_key = if @is_friends_log { address.code } else { "{@level.name} {@log_number}" }
 
 // The round that the last move on a friend's log left. It's forgotten when that log is.
 var friends_round: Round? = none
 
 task start_over {
-  restart on router.fragment()
+  restart on address.code
 
   @friends_round = none
 }
@@ -103,8 +103,7 @@ pub fn choose_level(chosen: Level) {
   play_own(:choose_level(chosen))
 }
 
-// The code is taken out of the address, so that a reload stays in the player's own game.
-pub fn leave_friends_log() { router.push("/") }
+pub fn leave_friends_log() { address.drop_code(can_go_back: true) }
 
 fn play(move: Move) {
   if @is_friends_log { @friends_round = friend.after(@round, move) } else { play_own(move) }
@@ -112,8 +111,7 @@ fn play(move: Move) {
 
 // The move is made on the newest save, which this tab may not have heard of.
 fn play_own(move: Move) {
-  // A bad link's message goes with it, so that a reload doesn't bring that back.
-  if @is_link_unplayable { router.replace("/") }
+  if @is_link_unplayable { address.drop_code(can_go_back: false) }
   seen = @dealt
   @saved.change(it => it.make(move, seen))
 }

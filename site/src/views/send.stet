@@ -1,8 +1,8 @@
 // The bench's way to send the twin to a friend, as a log to solve.
 import browser
 import icons { Icon }
-import router
 import widgets/dialog
+import ../address
 import ../clue { Clue }
 import ../friend { Refusal }
 import ../game
@@ -10,13 +10,12 @@ import ../link
 import ../loading { Loading }
 import ../words
 
-type Offer = ready(address: Text, clue: Clue) | refused(Refusal)
+type Offer = ready(url: Text, clue: Clue) | refused(Refusal)
 
 // Checking a twin takes a search, so it waits until the player asks.
 fn offer_for(twin: Loading) -> Offer {
   sent = friend.doctor(twin) catch why { return :refused(why) }
-  path = router.url.cut('#').0.cut('?').0
-  :ready("{window.origin}{path}#{link.code_for(twin)}", sent.clue)
+  :ready(address.link_to(link.code_for(twin)), sent.clue)
 }
 
 pub view SendButton() {
@@ -33,7 +32,7 @@ pub view SendButton() {
       on.close={@offer = none}
     >
       match offer {
-        :ready(address, clue) => <Link address={address} clue={clue} on.close={@offer = none}/>
+        :ready(url, clue) => <Link url={url} clue={clue} on.close={@offer = none}/>
         :refused(why) => {
           <h2 id="send-title">"This twin can't be sent"</h2>
           <p id="send-detail">{words.refusal(why)}</p>
@@ -46,11 +45,11 @@ pub view SendButton() {
   }
 }
 
-view Link(address: Str, clue: Clue, on.close) {
+view Link(url: Str, clue: Clue, on.close) {
   var notice = ""
 
   fn copy_link() {
-    if await Clipboard.write(address) {
+    if await Clipboard.write(url) {
       @notice = "Copied."
     } else {
       @notice = "This browser wouldn't copy the link, so copy it from the box."
@@ -66,7 +65,7 @@ view Link(address: Str, clue: Clue, on.close) {
     id="link"
     aria-label="Link"
     readonly
-    value={address}
+    value={url}
     on.mount={element.on_focus(_ => element.select())}
   />
   <p class="notice" role="status">{@notice}</p>

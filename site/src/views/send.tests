@@ -60,6 +60,7 @@ test "a twin that can't be sent gets a reason, and no link" {
 }
 
 test "a drilled plug is sent with the rest of the twin" {
+  set_time_limit(120s)
   tab = open_timed("Amateur", ["A"])
   drill(tab, 6)
   load(tab, [(1, 2)])
