@@ -4,7 +4,7 @@
 // first Novice log has 7 lb in slot 5, and the first Amateur log has 5 lb in slot 6 and 4 lb in
 // slot 7. The first Champion log has 7, 1 and 6 lb in slots 1, 5 and 9.
 import json
-import test_tabs { BrowserTab, css, open_blank_tab, wait }
+import test_tabs { BoundingBox, BrowserTab, css, open_blank_tab, wait }
 import ./clue { Clue }
 import ./loading { Loading }
 import ./puzzle { Level }
@@ -35,6 +35,12 @@ pub fn open_timed(level: Str, letters: [Str]) -> BrowserTab {
 // Pours each (slot number, pounds) into the twin.
 pub fn load(tab: BrowserTab, plugs: [(Int, Int)]) {
   for (number, pounds) in plugs { tab.type("Slot {number}", "{pounds}") }
+}
+
+// The twin's plugs, in the form that `load` takes.
+pub fn twin(tab: BrowserTab) -> List<(Int, Int)> {
+  List.filled_by(9, slot => (slot + 1, tab.count(css(".slot:nth-of-type({slot + 1}) .poured"))))
+    .filter(((_, pounds)) => pounds > 0)
 }
 
 // Each peg in the notebook, followed by the log's time from it.
@@ -79,4 +85,52 @@ pub fn watch_toss(level: Level, log_number: Int, twin: Loading) -> BrowserTab {
 pub fn heaviest_clues() -> List<Clue> {
   Level.all.map(level => Clue { plugs: level.plugs, lead: level.totals.max() })
     + [Clue { plugs: 2, lead: 18 }, Clue { plugs: 3, lead: 27 }]
+}
+
+pub fn open_window(
+  width: Int,
+  height: Int,
+  address: Str,
+  save: Str? = none,
+  has_touch: Bool = false,
+) -> BrowserTab {
+  tab = open_blank_tab()
+  if has_touch { tab.add_touch_screen() }
+  tab.resize(width, height)
+  tab.set_frame_rate(4)
+  tab.store(:local, "loaded-caber", save)
+  tab.visit(address)
+  tab
+}
+
+// A place in the window. A person's hand stays there when the page moves under it.
+pub data Place { x: F64, y: F64 }
+
+pub fn middle(box: BoundingBox) -> Place {
+  Place { x: box.x + box.width / 2.0, y: box.y + box.height / 2.0 }
+}
+
+pub fn ingot(tab: BrowserTab, slot_number: Int, pounds: Int) -> Place {
+  middle(tab.bounding_box(css(".slot:nth-of-type({slot_number}) i:nth-child({10 - pounds})")))
+}
+
+fn on_page(tab: BrowserTab, place: Place) -> (F64, F64) {
+  page = tab.bounding_box(css("html"))
+  (place.x - page.x, place.y - page.y)
+}
+
+pub fn point_to(tab: BrowserTab, place: Place) {
+  (x, y) = on_page(tab, place)
+  tab.point_at(css("html"), x, y)
+}
+
+pub fn touch(tab: BrowserTab, place: Place, slide_to: Place? = none) {
+  (x, y) = on_page(tab, place)
+  tab.finger_down(css("html"), x, y)
+  if slide_to is some(end) {
+    (end_x, end_y) = on_page(tab, end)
+    tab.finger_move(css("html"), end_x, end_y)
+  }
+
+  tab.finger_up()
 }
