@@ -1,6 +1,9 @@
 // The slots keep their place, so that a press pours up to the ingot that it was aimed at.
-import test_tabs { BrowserTab, css, wait }
-import ../helpers { Place, ingot, load, open_window, point_to, time_from, touch, twin }
+import test_tabs { BoundingBox, BrowserTab, css, wait }
+import ../helpers {
+  Place, drill, ingot, load, open_window, point_to, save_text, time_from, touch, twin,
+}
+import ../season { Progress }
 
 with test_tabs
 
@@ -65,4 +68,96 @@ test "a finger that drags in one plug too many pours up to the ingot that it sto
   (first, fourth) = (ingot(tab, 5, 1), ingot(tab, 5, 4))
   touch(tab, first, slide_to: fourth)
   expect twin(tab) == [(1, 1), (5, 4)]
+}
+
+// These lie on both sides of each change of layout, and close together where words wrap.
+fn windows() -> List<(Int, Int)> {
+  List.filled_by(16, i => (320 + 13 * i, 667))
+    + List.filled_by(16, i => (540 + 53 * i, if i % 2 == 0 { 720 } else { 1024 }))
+    + [(844, 390), (1089, 600), (1280, 720), (1366, 768), (1440, 790), (1920, 950), (2560, 1400)]
+}
+
+// Where the slots are on the page, and how far the page can be scrolled.
+data Layout { window: (Int, Int), slots: BoundingBox, page_height: F64 }
+
+fn layouts(tab: BrowserTab) -> List<Layout> {
+  windows().map(window => {
+    tab.resize(window.0, window.1)
+    [page, slots] = tab.bounding_boxes(css("html, .slots")) else panic("the bench is showing")
+    Layout { window, slots: BoundingBox { ..slots, y: slots.y - page.y }, page_height: page.height }
+  })
+}
+
+type Step = hang(peg: Text) | let_it_stop | pour(List<(Int, Int)>) | drill_slot(Int) | take_hint
+
+// On Champion log 1, these bring every tally, price and count, and every advice but one.
+const steps: List<Step> = [
+  :hang("A"),
+  :let_it_stop,
+  :pour([(1, 7), (5, 1), (9, 6)]),
+  :hang("C"),
+  :let_it_stop,
+  :pour([(1, 9), (2, 9), (3, 9), (4, 9), (5, 9), (6, 9), (7, 9), (8, 9), (9, 9)]),
+  :drill_slot(2),
+  :take_hint,
+  :pour([(1, 7), (3, 0), (4, 0), (5, 1), (6, 0), (7, 0), (8, 0), (9, 6)]),
+  :hang("B"),
+  :hang("D"),
+  :hang("E"),
+  :hang("F"),
+  :let_it_stop,
+  :pour([(9, 1)]),
+]
+
+test "in any window, nothing that's done on a log moves its slots or shortens the page" {
+  set_time_limit(300s)
+  starts: List<(Text, Text?)> = [
+    ("/", save_text(:champion, Progress { results: [], order: :new_order })),
+    ("/#11e44a769b", "oops"),
+    ("/#11e44a769ba", none),
+  ]
+
+  (address, save) = each(starts)
+  tab = open_window(1280, 800, address, save: save)
+  var before = layouts(tab)
+  for step in steps {
+    match step {
+      :hang(peg) => tab.click("Hang from peg {peg}")
+      :let_it_stop => wait(6s)
+      :pour(plugs) => load(tab, plugs)
+      :drill_slot(number) => drill(tab, number)
+      :take_hint => tab.click("Hint")
+    }
+
+    after = layouts(tab)
+    for i, now in after {
+      expect (step, now.window, now.slots) == (step, now.window, before[i].slots)
+
+      // A page that shrinks pulls the slots down a window that's scrolled to its foot.
+      expect (step, now.window, now.page_height >= before[i].page_height)
+        == (step, now.window, true)
+    }
+
+    before = after
+  }
+}
+
+test "the slots keep their place in a window that's scrolled to the foot of the page" {
+  set_time_limit(120s)
+  (width, height) = each((320, 800), (390, 844), (1024, 768), (1100, 600), (1366, 768))
+  tab = open_window(width, height, "/#11e44a769b")
+  for peg in ["A", "C"] {
+    tab.click("Hang from peg {peg}")
+    tab.scroll_by(css("html"), 0.0, 3000.0)
+    slots = tab.bounding_box(css(".slots"))
+    always(
+      () => tab.bounding_box(css(".slots")) == slots,
+      () => {
+        wait(6s)
+        for pounds in [7, 3] { press(tab, ingot(tab, 5, pounds)) }
+      },
+    )
+
+    expect twin(tab) == [(5, 3)]
+  }
 }
