@@ -33,6 +33,9 @@
 
 html, body { background: var(--paper) }
 
+/* A scroll bar that came and went would move the slots sideways. */
+html:not(:has(:modal)) { overflow-y: scroll }
+
 /* The band along the top is a tartan. */
 .page::before {
   content: "";
@@ -45,11 +48,12 @@ html, body { background: var(--paper) }
 }
 
 .page {
+  --page-height: min(100dvh, 60rem);
   display: flex;
   flex-direction: column;
   gap: 0.75rem;
   max-width: 92rem;
-  min-height: min(100dvh, 60rem);
+  min-height: var(--page-height);
   margin-inline: auto;
   padding: 1.375rem 1rem 1rem;
 }
@@ -58,18 +62,27 @@ html, body { background: var(--paper) }
 .masthead h1 { margin: 0; font-size: 1.875rem; line-height: 1.1 }
 
 .masthead [role="tablist"] { margin: 0 0 0 auto }
-.page > .alert { margin: 0; padding-block: 0.25rem }
 .stage { flex: 1; display: flex; flex-direction: column; margin: 0; padding: 0 }
 
+/* The chart's height comes from the window alone, so the slots stay where they are. It leaves 26rem
+   for the heading and the bench. A notebook that needs more room grows down beside the bench, into
+   a row that otherwise has no height. */
 .workshop {
   flex: 1;
   display: grid;
   grid-template:
     "brief brief brief" auto
-    "swing chart notebook" minmax(18rem, 1fr)
-    "swing bench verdict" auto
+    "swing chart notebook" max(22rem, var(--page-height) - 26rem)
+    "swing bench notebook" auto
+    "swing bench verdict" 1fr
     / minmax(0, 10fr) minmax(0, 13fr) minmax(20rem, 9fr);
   gap: 0.75rem;
+}
+
+/* These take up that row's gap. */
+@media (width > 68rem) {
+  .notebook { margin-bottom: 0.75rem }
+  .verdict { margin-top: -0.75rem }
 }
 
 .swing { grid-area: swing }
@@ -80,7 +93,6 @@ html, body { background: var(--paper) }
 
 .brief { grid-area: brief; display: flex; flex-wrap: wrap; align-items: baseline; justify-content: space-between; gap: 0 1rem }
 .clue { margin: 0; font: 1.1875rem var(--font-heading); outline: none }
-.brief .alert { margin: 0.25rem 0 0; padding-block: 0.125rem }
 .standing { display: flex; flex-wrap: wrap; align-items: baseline; gap: 0 1rem }
 .score, .total { margin: 0; color: var(--muted-foreground) }
 .worth { font-size: 0.9375rem; font-weight: 700 }
@@ -120,9 +132,9 @@ html, body { background: var(--paper) }
   .workshop {
     grid-template:
       "brief brief" auto
-      "swing chart" minmax(23rem, 1fr)
+      "swing chart" 23rem
       "swing bench" auto
-      "notebook verdict" auto
+      "notebook verdict" 1fr
       / minmax(0, 4fr) minmax(0, 5fr);
   }
 }

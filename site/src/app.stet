@@ -9,6 +9,7 @@ import ./views/finale
 import ./views/help
 import ./views/notebook
 import ./views/plot
+import ./views/steady { Message, Steady }
 import ./views/swing
 import ./views/verdict
 import ./words
@@ -34,16 +35,30 @@ view Page() {
       </tabs.Tabs>
       <help.HelpButton/>
     </header>
-    // This is outside the stage, since the player's own log may have been tossed.
-    if game.is_link_unplayable {
-      <p class="alert warning" role="alert">"That link isn't a log that can be played."</p>
-    }
+    // The key takes back the room that a message has left, when there are no slots to move.
+    <Messages key={game.tossed_round is none}/>
     <tabs.Panel id="levels" class="stage" aria-label={if game.is_friends_log { "A friend's log" }}>
       // The key starts the rig and the toss afresh for each log.
       <Stage key={game.log_key}/>
     </tabs.Panel>
     <dialog.ConfirmDialog/>
   </div>
+}
+
+// These are outside the stage, since the player's own log may have been tossed.
+view Messages() {
+  <Message
+    text={if game.is_link_unplayable { "That link isn't a log that can be played." } else { none }}
+  />
+  <Message
+    text={
+      if game.is_save_unreadable and not game.is_friends_log {
+        "Your saved game couldn't be read, so this is a new one."
+      } else {
+        none
+      }
+    }
+  />
 }
 
 view Stage() {
@@ -75,16 +90,11 @@ view Workshop() {
 }
 
 view Standing(worth: Points) {
-  if game.is_save_unreadable {
-    <p class="alert warning" role="alert">
-      "Your saved game couldn't be read, so this is a new one."
-    </p>
-  }
   <div class="standing">
     if not game.results.is_empty() { <p class="score">{words.score(game.results)}</p> }
     if not game.earned.is_empty() { <p class="total">{words.total(game.earned)}</p> }
     <span class="badge primary worth" aria-live="polite" aria-atomic="true">
-      "Worth {words.points_text(worth)}"
+      <Steady longest={words.worth(points.full_worth)}>{words.worth(worth)}</Steady>
     </span>
   </div>
 }

@@ -16,6 +16,8 @@ pub fn plugs(count: Int) -> Text { count.with_noun("plug", "plugs") }
 
 pub fn points_text(count: Int) -> Text { count.with_noun("point", "points") }
 
+pub fn worth(count: Int) -> Text { "Worth {points_text(count)}" }
+
 pub fn price(count: Int) -> Text {
   if count == 0 { "is free" } else { "costs {points_text(count)}" }
 }
@@ -96,6 +98,8 @@ pub fn advice_text(advice: Advice, drillings: Int) -> Text {
     :toss_it => "Your twin is the only allowed loading that {also}keeps the log's time. Toss it!"
   }
 }
+
+pub fn longest_advice() -> Text { advice_text(:steer(10.0, -10.0), 0) }
 
 fn comparison(inches: F64, more: Str, less: Str) -> Text {
   if inches.abs() < 0.005 { return "about the same" }

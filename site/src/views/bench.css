@@ -2,10 +2,7 @@
 .bench header { flex-wrap: wrap }
 .bench header .row { --gap: 0.375rem; flex-wrap: nowrap }
 .bench > footer { display: flex; justify-content: end; margin: 0.125rem 0 -0.375rem }
-.tally { font-size: 0.8125rem; font-variant-numeric: tabular-nums }
-
-/* If the weight's tally grew as lead was poured, the header could wrap and move the slot in mid-drag. */
-.tally + .tally { justify-content: center; min-width: 8.25em }
+.tally { font-size: 0.8125rem; font-variant-numeric: tabular-nums; text-align: center }
 
 /* The log is 9% as high as it's wide, and each slot's column stands where that slot really is. */
 .slots {

@@ -2,10 +2,11 @@
 import icons { Icon }
 import ../caber
 import ../game
-import ../loading { Pounds, Slot, heaviest_plug }
+import ../loading { Pounds, Slot, heaviest_plug, slot_count }
 import ../words
 import ./log
 import ./send
+import ./steady { Steady }
 
 pub view BenchPanel() {
   live twin = game.sight.twin
@@ -17,9 +18,14 @@ pub view BenchPanel() {
     <header>
       <h2 id="bench-title"><b>"2"</b>"Load the twin"</h2>
       <div class="row">
-        <Tally has={@plugs} wants={@clue.plugs} label={words.plug_tally(@plugs, @clue.plugs)}/>
+        <Tally has={@plugs} wants={@clue.plugs} most={slot_count} label={words.plug_tally}/>
         if @clue.lead is some(wanted) {
-          <Tally has={@lead} wants={wanted} label={words.lead_tally(@lead, wanted)}/>
+          <Tally
+            has={@lead}
+            wants={wanted}
+            most={slot_count * heaviest_plug}
+            label={words.lead_tally}
+          />
         }
         <button
           class="ghost small"
@@ -40,8 +46,10 @@ pub view BenchPanel() {
   </section>
 }
 
-view Tally(has: Int, wants: Int, label: Str) {
-  <span class="badge tally" class.success={has == wants} class.danger={has > wants}>{label}</span>
+view Tally(has: Int, wants: Int, most: Int, label: fn(Int, Int) -> Text) {
+  <span class="badge tally" class.success={has == wants} class.danger={has > wants}>
+    <Steady longest={label(most, wants)}>{label(has, wants)}</Steady>
+  </span>
 }
 
 // A slider lies unseen over a stack of one-pound ingots, and gives it dragging and the arrow keys.

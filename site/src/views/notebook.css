@@ -1,5 +1,9 @@
 .notebook { --background: var(--panel); display: flex; flex-direction: column; font-variant-numeric: tabular-nums }
-.notebook :global(th), .notebook :global(td) { height: auto; padding: 0.3125rem 0.375rem; white-space: nowrap }
+.notebook :global(th), .notebook :global(td) { height: auto; padding: 0.3125rem 0.1875rem; white-space: nowrap }
+
+/* The message in the empty table is no higher than a row, so a timing never shortens the page. */
+.notebook :global(.table-message) { min-height: 0; padding: 0.25rem 0 }
+.notebook :global(.table-message svg) { display: none }
 
 .peg-chip {
   display: grid;

@@ -6,6 +6,7 @@ import ../caber { Peg }
 import ../game
 import ../words
 import ./drill
+import ./steady { Steady }
 
 data Entry { peg: Peg, original: Int, twin: Int }
 Entry is fields.Fields
@@ -64,9 +65,11 @@ pub view NotebookPanel() {
     </data_table.Table>
     <drill.Drillings/>
     <p class="suspects">
-      {words.suspects(
-        game.sight.suspects, game.allowed.size, game.sight.timings.size, game.sight.findings.size,
-      )}
+      <Steady longest={words.suspects(game.allowed.size, game.allowed.size, 1, 1)}>
+        {words.suspects(
+          game.sight.suspects, game.allowed.size, game.sight.timings.size, game.sight.findings.size,
+        )}
+      </Steady>
     </p>
   </section>
 }

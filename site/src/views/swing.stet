@@ -7,6 +7,7 @@ import ../words
 import ./frames
 import ./log
 import ./scenery
+import ./steady { Steady }
 
 // Any log has been hoisted and timed after this many seconds on screen.
 const longest_timing = 10.0
@@ -50,12 +51,15 @@ pub view SwingPanel() {
     </header>
     <PegPicker hung={@rig.peg} on.pick={move_to(value)}/>
     if game.prices is some(prices) {
+      first_terms = "The first peg is free. Each new one then {words.price(points.peg_price)}."
       <p class="peg-price" id="peg-price">
-        if @rig.peg is none and game.sight.timings.is_empty() {
-          "The first peg is free. Each new one then {words.price(points.peg_price)}."
-        } else {
-          "A new peg {words.price(prices.peg)}. Using one again is free."
-        }
+        <Steady longest={first_terms}>
+          if @rig.peg is none and game.sight.timings.is_empty() {
+            {first_terms}
+          } else {
+            "A new peg {words.price(prices.peg)}. Using one again is free."
+          }
+        </Steady>
       </p>
     }
     <Scene rig={@rig}/>

@@ -3,6 +3,7 @@ import widgets/dialog
 import ../game
 import ../loading { Loading }
 import ../words
+import ./steady { Steady }
 
 fn confirm_guess() -> Bool {
   facts = if game.sight.findings.is_empty() { "times" } else { "times and drillings" }
@@ -32,8 +33,12 @@ pub view VerdictPanel() {
 
   <section class="panel verdict" aria-labelledby="verdict-title">
     <header><h2 id="verdict-title"><b>"3"</b>"Prove it"</h2></header>
-    <p class="advice" class.certain={@advice is :toss_it} role="status">
-      {words.advice_text(@advice, game.sight.findings.size)}
+    <p class="advice" role="status">
+      <Steady longest={words.longest_advice()}>
+        <span class.certain={@advice is :toss_it}>
+          {words.advice_text(@advice, game.sight.findings.size)}
+        </span>
+      </Steady>
     </p>
     <button
       class="primary"
@@ -44,7 +49,8 @@ pub view VerdictPanel() {
       "Toss the caber"
     </button>
     <small id="toss-hint">
-      if game.sight.can_toss { "You get one toss." } else { "{words.needs(game.sight.clue)}" }
+      needs = words.needs(game.sight.clue)
+      <Steady longest={needs}>if game.sight.can_toss { "You get one toss." } else { {needs} }</Steady>
     </small>
   </section>
 }
