@@ -114,22 +114,24 @@ pub fn ingot(tab: BrowserTab, slot_number: Int, pounds: Int) -> Place {
   middle(tab.bounding_box(css(".slot:nth-of-type({slot_number}) i:nth-child({10 - pounds})")))
 }
 
-fn on_page(tab: BrowserTab, place: Place) -> (F64, F64) {
-  page = tab.bounding_box(css("html"))
-  (place.x - page.x, place.y - page.y)
+// A step needs an element to aim at, and a point that's measured from its corner.
+fn target_at(tab: BrowserTab, place: Place) -> (Text, F64, F64) {
+  target = css(if tab.count(css("dialog")) > 0 { "dialog" } else { "html" })
+  box = tab.bounding_box(target)
+  (target, place.x - box.x, place.y - box.y)
 }
 
 pub fn point_to(tab: BrowserTab, place: Place) {
-  (x, y) = on_page(tab, place)
-  tab.point_at(css("html"), x, y)
+  (target, x, y) = target_at(tab, place)
+  tab.point_at(target, x, y)
 }
 
 pub fn touch(tab: BrowserTab, place: Place, slide_to: Place? = none) {
-  (x, y) = on_page(tab, place)
-  tab.finger_down(css("html"), x, y)
+  (target, x, y) = target_at(tab, place)
+  tab.finger_down(target, x, y)
   if slide_to is some(end) {
-    (end_x, end_y) = on_page(tab, end)
-    tab.finger_move(css("html"), end_x, end_y)
+    (end_target, end_x, end_y) = target_at(tab, end)
+    tab.finger_move(end_target, end_x, end_y)
   }
 
   tab.finger_up()

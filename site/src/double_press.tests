@@ -1,0 +1,78 @@
+// A double click or a double tap on a button does just what a single one does.
+import test_tabs { BrowserTab, css, wait }
+import ./helpers {
+  Place, findings, ingot, load, middle, open_window, point_to, time_from, toss_on_a_guess, touch,
+  twin,
+}
+
+with test_tabs
+
+type Pointer = mouse | finger
+
+fn press(tab: BrowserTab, pointer: Pointer, place: Place) {
+  match pointer {
+    :finger => touch(tab, place)
+    :mouse => {
+      point_to(tab, place)
+      tab.pointer_down()
+      tab.pointer_up()
+    }
+  }
+}
+
+// Scrolls just far enough to show a button, after a pause.
+fn aim_at(tab: BrowserTab, button: Str) -> Place {
+  wait(1s)
+  tab.hover(button)
+  middle(tab.bounding_box(button))
+}
+
+fn double_press(tab: BrowserTab, pointer: Pointer, button: Str) {
+  place = aim_at(tab, button)
+  press(tab, pointer, place)
+  wait(150ms)
+  press(tab, pointer, place)
+}
+
+test "a double click on the way back from a friend's toss leaves the player's own twin alone" {
+  set_time_limit(120s)
+  tab = open_window(1024, 768, "/")
+  load(tab, [(5, 7)])
+  tab.visit("/#11e44a769ba")
+  load(tab, [(1, 5), (2, 6), (6, 7)])
+  toss_on_a_guess(tab)
+  double_press(tab, each(Pointer.all), "Back to my logs")
+  expect tab.has_text(css(".clue"), "Log 1 ") and twin(tab) == [(5, 7)]
+  tab.reload()
+  expect twin(tab) == [(5, 7)]
+}
+
+test "a double click that closes the send dialog leaves the twin alone" {
+  set_time_limit(120s)
+  pointer = each(Pointer.all)
+  tab = open_window(768, 1024, "/", has_touch: pointer is :finger)
+  load(tab, [(6, 9)])
+  tab.click("Send to a friend")
+  double_press(tab, pointer, "Close")
+  expect tab.count(css("dialog")) == 0 and twin(tab) == [(6, 9)]
+}
+
+test "a double tap on either of the drill's answers leaves the twin alone, and a later tap pours" {
+  set_time_limit(120s)
+  tab = open_window(390, 844, "/", has_touch: true)
+  tab.click("Champion")
+  for letter in ["A", "C"] { time_from(tab, letter) }
+  load(tab, [(1, 7), (5, 1), (9, 6)])
+  cork = tab.bounding_box("Drill slot 3")
+  tab.scroll_by(css("html"), 0.0, cork.y + cork.height - 844.0)
+  tab.tap("Drill slot 3")
+  double_press(tab, :finger, "Leave it")
+  expect twin(tab) == [(1, 7), (5, 1), (9, 6)] and tab.is_visible("Worth 9 points")
+  tab.tap("Drill slot 3")
+  double_press(tab, :finger, "Drill it")
+  expect findings(tab) == ["Slot 3: empty"] and tab.is_visible("Worth 7 points")
+  expect twin(tab) == [(1, 7), (5, 1), (9, 6)]
+  wait(1s)
+  touch(tab, ingot(tab, 6, 2))
+  expect twin(tab) == [(1, 7), (5, 1), (6, 2), (9, 6)]
+}
