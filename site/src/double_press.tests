@@ -76,3 +76,56 @@ test "a double tap on either of the drill's answers leaves the twin alone, and a
   touch(tab, ingot(tab, 6, 2))
   expect twin(tab) == [(1, 7), (5, 1), (6, 2), (9, 6)]
 }
+
+// All that a press could change.
+fn state(tab: BrowserTab) -> (Text, Text?, Bool) {
+  (tab.screen(), tab.stored(:local, "loaded-caber"), tab.count(css(".slot :focus")) > 0)
+}
+
+fn expect_second_half_does_nothing(tab: BrowserTab, pointer: Pointer, place: Place) {
+  before = state(tab)
+  press(tab, pointer, place)
+  after_one = state(tab)
+  expect after_one != before
+  wait(250ms)
+  press(tab, pointer, Place { x: place.x + 3.0, y: place.y - 3.0 })
+  expect state(tab) == after_one
+}
+
+test "on every button that opens or closes a dialog or changes the screen, a double press is one" {
+  set_time_limit(300s)
+  (width, height, pointer) = each(
+    (390, 844, Pointer.finger),
+    (768, 1024, Pointer.finger),
+    (1024, 768, Pointer.mouse),
+    (1366, 768, Pointer.mouse),
+  )
+
+  tab = open_window(width, height, "/", has_touch: pointer is :finger)
+  load(tab, [(5, 7)])
+  tab.visit("/#7051ea41056")
+  load(tab, [(4, 9)])
+  time_from(tab, "A")
+  tab.click("Take down")
+  buttons: List<Text> = [
+    "How to play", "Got it", "Send to a friend", "Close",
+    "Drill slot 3", "Leave it", "Drill slot 3", "Drill it",
+    "Toss the caber", "Keep looking", "Toss the caber", "Toss anyway",
+    "Skip to the result", "Watch again", "Back to my logs",
+    "Toss the caber", "Toss anyway", "Skip to the result", "Move up to Amateur", "Novice",
+  ]
+
+  for button in buttons {
+    expect_second_half_does_nothing(tab, pointer, aim_at(tab, button))
+  }
+
+  load(tab, [(1, 1)])
+  for button in ["Toss the caber", "Toss anyway", "Skip to the result", "Next log"] {
+    expect_second_half_does_nothing(tab, pointer, aim_at(tab, button))
+  }
+
+  // A press outside a dialog closes it too.
+  press(tab, pointer, aim_at(tab, "Send to a friend"))
+  wait(1s)
+  expect_second_half_does_nothing(tab, pointer, ingot(tab, 9, 1))
+}
