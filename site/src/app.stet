@@ -1,5 +1,6 @@
 import widgets/dialog
 import widgets/tabs
+import ./double_press
 import ./game
 import ./points { Points }
 import ./puzzle { Level }
@@ -18,7 +19,7 @@ import ./words
 claim never uses Storage.set except [game.play_own]
 
 view Page() {
-  <div class="page">
+  <div class="page" on.mount={double_press.listen()}>
     <header class="masthead">
       <h1>"The Loaded Caber"</h1>
       // No level is selected on a friend's log, so that any of them can be chosen.

@@ -129,3 +129,48 @@ test "on every button that opens or closes a dialog or changes the screen, a dou
   wait(1s)
   expect_second_half_does_nothing(tab, pointer, ingot(tab, 9, 1))
 }
+
+test "a press counts once it's half a second later or 24 pixels away, and so does any key" {
+  set_time_limit(120s)
+  tab = open_window(768, 1024, "/")
+  load(tab, [(6, 9)])
+  tab.click("Send to a friend")
+  tab.set_frame_rate(60)
+  place = aim_at(tab, "Close")
+  press(tab, :mouse, place)
+  match each("later", "elsewhere", "key") {
+    "later" => {
+      wait(550ms)
+      press(tab, :mouse, place)
+    }
+    "elsewhere" => press(tab, :mouse, Place { ..place, x: place.x + 25.0 })
+    else => tab.press_in("Slot 1", "up")
+  }
+
+  expect twin(tab).size == 2
+}
+
+test "quick presses on the pegs and on the bench all count" {
+  set_time_limit(120s)
+  pointer = each(Pointer.all)
+  tab = open_window(390, 1400, "/", has_touch: pointer is :finger)
+  for peg in ["B", "C"] {
+    press(tab, pointer, middle(tab.bounding_box("Hang from peg {peg}")))
+  }
+
+  expect tab.is_visible("Worth 9 points")
+  hole = middle(tab.bounding_box("Plug slot 9"))
+  for pounds in [1, 0, 1] {
+    press(tab, pointer, hole)
+    expect tab.value("Slot 9") == "{pounds}"
+  }
+
+  for pounds in [2, 3] {
+    press(tab, pointer, ingot(tab, 9, pounds))
+    expect twin(tab) == [(9, pounds)]
+  }
+
+  press(tab, pointer, middle(tab.bounding_box("Empty")))
+  press(tab, pointer, ingot(tab, 9, 9))
+  expect twin(tab) == [(9, 9)]
+}

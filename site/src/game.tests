@@ -60,6 +60,7 @@ test "changing level in the middle of a timing notes it on its own log alone" {
 }
 
 test "two tabs that time and load at once share one round, and one toss" {
+  set_time_limit(120s)
   (one, other) = (open_tab("/"), open_tab("/"))
   one.click("Hang from peg A")
   other.click("Hang from peg D")

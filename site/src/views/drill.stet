@@ -5,19 +5,8 @@ import ../game
 import ../loading { Slot, slot_count }
 import ../words
 
-// Where a click was, in pixels, and when, in milliseconds.
-data Tap { x: F64, y: F64, time: F64 }
-
-fn Tap.new(event: PointerEvent) -> Tap {
-  Tap { x: event.client_x, y: event.client_y, time: event.time_stamp }
-}
-
-fn Tap.repeats(self, first: Tap) -> Bool {
-  @time - first.time < 500.0 and (@x - first.x).hypot(@y - first.y) < 24.0
-}
-
 pub view Drillings() {
-  var asked: (Slot, Tap)? = none
+  var asked: Slot? = none
   live is_timed = not game.sight.timings.is_empty()
 
   <div class="drillings">
@@ -39,7 +28,7 @@ pub view Drillings() {
           aria-label="Drill slot {slot + 1}"
           disabled={not @is_timed}
           aria-disabled={game.sight.has_drilled(slot)}
-          on.click={@asked = (slot, Tap(event))}
+          on.click={@asked = slot}
         >
           "{slot + 1}"
         </button>
@@ -51,16 +40,14 @@ pub view Drillings() {
       }
     </ol>
   </div>
-  if @asked is some((slot, tap)) and not game.sight.has_drilled(slot) {
-    <Question slot={slot} opened_by={tap} on.close={@asked = none}/>
+  if @asked is some(slot) and not game.sight.has_drilled(slot) {
+    <Question slot={slot} on.close={@asked = none}/>
   }
 }
 
-// This isn't `dialog.confirm`, since the yes may come up right under a finger that's tapping twice.
-view Question(slot: Slot, opened_by: Tap, on.close) {
-  fn accept(event: PointerEvent) {
-    is_by_pointer = event.click_count > 0
-    if is_by_pointer and Tap(event).repeats(opened_by) { return }
+// This isn't `dialog.confirm`, since its price has to follow another tab's moves.
+view Question(slot: Slot, on.close) {
+  fn accept() {
     game.drill(slot)
     on.close()
   }
@@ -78,7 +65,7 @@ view Question(slot: Slot, opened_by: Tap, on.close) {
     </p>
     <div class="confirm-buttons">
       <button autofocus on.click={on.close()}>"Leave it"</button>
-      <button class="primary" on.click={accept(event)}>"Drill it"</button>
+      <button class="primary" on.click={accept()}>"Drill it"</button>
     </div>
   </dialog.AlertDialog>
 }

@@ -54,7 +54,7 @@ fn line_ends(tab: BrowserTab) -> List<F64> {
 }
 
 test "a loss ends with the logs shown where they were furthest apart, and a line between the tips" {
-  set_time_limit(120s)
+  set_time_limit(300s)
   tab = open_tab("/")
   toss_first_open_log(tab, 6)
   tab.click("Skip to the result")

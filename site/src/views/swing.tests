@@ -47,6 +47,7 @@ fn findings(tab: BrowserTab) -> List<Text> {
 }
 
 test "the notebook, the chart, the advice and the hint wait for a first timing's stopwatch" {
+  set_time_limit(120s)
   tab = open_tab("/")
   time_from(tab, "A")
   before = findings(tab)
