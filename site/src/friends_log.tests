@@ -1,7 +1,7 @@
 // Playing a log that a friend has sent.
 import test_tabs { BrowserTab, css, open_blank_tab, open_tab, role, wait }
 import ./helpers {
-  drill, findings, load, log_times, open_timed, save_text, time_from, toss_on_a_guess,
+  drill, findings, load, log_times, open_timed, open_window, save_text, time_from, toss_on_a_guess,
 }
 import ./season { Progress }
 
@@ -277,4 +277,24 @@ test "the move that clears a bad link's message leaves the focus and the page wh
   tab.press("up")
   expect not tab.is_visible(refusal) and tab.value("Slot 3") == "2"
   expect 0.0 <= tab.bounding_box("Slot 3").y < 600.0
+}
+
+const apology = "Your saved game couldn't be read, so this is a new one."
+
+test "choosing a level from a friend's log says that the save couldn't be read, until the next move" {
+  set_time_limit(120s)
+  level = each("Amateur", "Novice")
+  tab = open_window(1280, 800, three_plugs, save: "oops")
+  tab.click(level)
+  expect tab.texts(css("[aria-selected=true]")) == [level] and clue(tab).starts_with("Log 1 ")
+  expect tab.texts(role(:alert)) == [apology]
+  expect tab.stored(:local, "loaded-caber.unread") == "oops"
+  tab.click("Hang from peg A")
+  expect tab.count(role(:alert)) == 0
+}
+
+test "choosing a level from a friend's log brings no message with no save, or a readable one" {
+  tab = open_window(1280, 800, three_plugs, save: each(none, save_text(:open, Progress {})))
+  tab.click(each("Amateur", "Novice"))
+  expect clue(tab).starts_with("Log 1 ") and tab.count(role(:alert)) == 0
 }
