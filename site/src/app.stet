@@ -48,18 +48,11 @@ view Page() {
 
 // These are outside the stage, since the player's own log may have been tossed.
 view Messages() {
-  <Message
-    text={if game.is_link_unplayable { "That link isn't a log that can be played." } else { none }}
-  />
-  <Message
-    text={
-      if game.is_save_unreadable and not game.is_friends_log {
-        "Your saved game couldn't be read, so this is a new one."
-      } else {
-        none
-      }
-    }
-  />
+  live about_link: Text? =
+    if game.is_link_unplayable { "That link isn't a log that can be played." } else { none }
+
+  <Message text={@about_link}/>
+  <Message text={game.shown_replacement.map(words.replacement)}/>
 }
 
 view Stage() {

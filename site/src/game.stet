@@ -10,15 +10,27 @@ import ./link
 import ./loading { Pounds, Slot }
 import ./puzzle { Deal, Level }
 import ./round { Round }
-import ./season { Move, Season }
+import ./season { Move, Replacement, Season }
 import ./sight { Sight }
 
 live saved = storage.slot("loaded-caber", Season())
 live progress = @saved.value.progress(@level)
 
-// The slot has a game of its own after a move, even one that couldn't be saved over the unread
-// text.
-pub live is_save_unreadable = @saved.is_unreadable and @saved.found is none
+// What the next move would save over a text that can't be read. After a move that couldn't be
+// saved, the text is still there, but the season knows whether the player was told.
+live pending_replacement: Replacement? = if not @saved.is_unreadable or @saved.has_failed {
+  none
+} else if @saved.found is none {
+  :new_game
+} else {
+  :open_game
+}
+
+pub live shown_replacement = if @is_friends_log {
+  none
+} else {
+  @pending_replacement else @saved.value.untold
+}
 
 pub live level = @saved.value.level
 pub live log_number = @progress.log_number()
@@ -96,22 +108,28 @@ pub fn ask_for_hint() { play(:ask_for_hint) }
 
 pub fn toss() { play(:toss(@round.twin)) }
 
-pub fn next_log() { play(:next_log) }
+pub fn go_on_to(chosen: Level) { play_own([:next_log, :choose_level(chosen)]) }
 
+// The move comes first, since it isn't made in sight of the player's own game.
 pub fn choose_level(chosen: Level) {
+  play_own([:choose_level(chosen)])
   if @is_friends_log { leave_friends_log() }
-  play_own(:choose_level(chosen))
 }
 
 pub fn leave_friends_log() { address.drop_code(can_go_back: true) }
 
 fn play(move: Move) {
-  if @is_friends_log { @friends_round = friend.after(@round, move) } else { play_own(move) }
+  if @is_friends_log { @friends_round = friend.after(@round, move) } else { play_own([move]) }
 }
 
-// The move is made on the newest save, which this tab may not have heard of.
-fn play_own(move: Move) {
+// The moves of one press are made on the newest save, which this tab may not have heard of.
+fn play_own(moves: [Move]) {
   if @is_link_unplayable { address.drop_code(can_go_back: false) }
-  seen = @dealt
-  @saved.change(it => it.make(move, seen))
+  (seen, shown) = (@dealt, @shown_replacement)
+  @saved.read_again()
+  made = @pending_replacement
+  @saved.change(it => {
+    for move in moves { it.make(move, seen) }
+    it.note_replacement(made, shown)
+  })
 }

@@ -219,8 +219,11 @@ test "the page says that a save can't be read until the next move, and keeps its
 test "a move ends the message even if it can't be saved" {
   tab = open_unreadable_save()
   tab.set_storage_full(true)
-  tab.type("Slot 1", "1")
-  expect not tab.is_visible(apology) and tab.value("Slot 1") == "1"
+  for number in [1, 2] {
+    tab.type("Slot {number}", "1")
+    expect tab.texts(css(".page > .alert")) == [] and tab.count(css(".poured")) == number
+  }
+
   expect tab.stored(:local, "loaded-caber") == "oops"
 }
 
@@ -228,8 +231,10 @@ test "if the save is spoiled while the page is open, the game goes on and isn't 
   tab = open_tab("/")
   tab.type("Slot 1", "1")
   tab.store(:local, "loaded-caber", "oops")
-  expect not tab.is_visible(apology)
+  expect tab.texts(role(:alert))
+    == ["Your save has become unreadable, so the game that was open takes its place."]
   tab.type("Slot 2", "2")
+  expect tab.count(role(:alert)) == 0
   tab.reload()
   expect tab.count(css(".poured")) == 3 and tab.stored(:local, "loaded-caber.unread") == "oops"
 }

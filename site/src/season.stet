@@ -17,7 +17,15 @@ pub type Move =
   | next_log
   | choose_level(Level)
 
-pub type Season { pub readonly level: Level = :novice, levels: Map<Level, Progress> = Map() }
+// What takes the place of a save that can't be read: a new game, or the one that a tab already had.
+pub type Replacement = new_game | open_game
+
+// `untold` is a replacement that the player has yet to make a move in sight of.
+pub type Season {
+  pub readonly level: Level = :novice,
+  levels: Map<Level, Progress> = Map(),
+  pub readonly untold: Replacement? = none,
+}
   // This binds every method, including one that's added later, but not a plain function.
   claim every method { @may_follow(old self) }
 
@@ -73,6 +81,15 @@ pub fn Season.make(edit self, move: Move, seen: Deal) {
   if progress.log_number() == seen.number and progress.order == seen.order {
     @levels[seen.level] = progress.after(move, seen.puzzle)
   }
+}
+
+// Goes with each move. The player has been told of a replacement only if its message was `shown`
+// as they made that move.
+pub fn Season.note_replacement(edit self, made: Replacement?, shown: Replacement?) {
+  claim @level == old @level and identical(@levels, old @levels)
+
+  owed = made else @untold
+  @untold = if owed == shown { none } else { owed }
 }
 
 // `results` says whether each earlier log was won, and `earned` has the points for each that was

@@ -4,6 +4,7 @@ import ./evidence { Advice }
 import ./friend { Refusal }
 import ./loading { Loading, heaviest_plug }
 import ./points { Points, Prices, drill_price, least_worth }
+import ./season { Replacement }
 import ./toss { Ending }
 
 pub fn seconds(milliseconds: Size) -> Text {
@@ -121,6 +122,13 @@ pub fn refusal(why: Refusal) -> Text {
     :wrong_number_of_plugs => "A twin needs one to three plugs to be sent."
     :swings_like(other) => "The pegs can't clearly tell it from a log with {loading_text(other)}, so your friend would have to guess. {remedy}"
     :tumbles_like_another => "A wrong answer would tumble within two feet of it, so the toss wouldn't show your friend that they'd lost. {remedy}"
+  }
+}
+
+pub fn replacement(game: Replacement) -> Text {
+  match game {
+    :new_game => "Your saved game couldn't be read, so this is a new one."
+    :open_game => "Your save has become unreadable, so the game that was open takes its place."
   }
 }
 

@@ -11,8 +11,7 @@ import ./frames
 import ./outcome
 
 fn go_on(level: Level) {
-  game.next_log()
-  game.choose_level(level)
+  game.go_on_to(level)
   Window.focus("clue")
 }
 
