@@ -1,5 +1,5 @@
 import test_tabs { BrowserTab, css, open_tab }
-import ../helpers { attribute, number, time_from }
+import ../helpers { attribute, number, open_window, time_from }
 
 with test_tabs
 
@@ -102,4 +102,27 @@ fn expect_apart(tab: BrowserTab, count: Int) {
   boxes = tab.bounding_boxes(css(".crossing, .crossing-name, .twin-dot text, .curve circle"))
   expect boxes.size == count
   for i, box in boxes { expect not boxes[..i].any(other => box.overlaps(other)) }
+}
+
+// The plot is inside the chart's panel, and the words and the axes' numbers are all outside it.
+fn expect_names_on_the_plot(tab: BrowserTab) {
+  paper = tab.bounding_box(css(".paper"))
+  for name in tab.bounding_boxes(css(".twin-dot text, .crossing-name")) {
+    expect paper.x <= name.x and name.x + name.width <= paper.x + paper.width
+    expect paper.y <= name.y and name.y + name.height <= paper.y + paper.height
+  }
+}
+
+test "on a phone, the close-up shows all of a distant twin's label" {
+  set_time_limit(120s)
+  address = each("/", "/#11e44a769ba")
+  tab = open_window(390, 844, address, has_touch: true)
+  if address == "/" { tab.click("Open") }
+  for letter in ["A", "C"] { time_from(tab, letter) }
+  tab.tap("Close up")
+  for width in [320, 390, 412] {
+    tab.resize(width, 844)
+    expect tab.texts(css(".twin-dot")) == ["twin, further off"]
+    expect_names_on_the_plot(tab)
+  }
 }
