@@ -1,4 +1,4 @@
-// Where the chart's labels go, so that they keep off the ring and off each other.
+// Where the chart's labels go, so that they keep on the plot, off the ring and off each other.
 //
 // The plot stretches with the window and the labels don't. So they're laid out for the smallest
 // plot, and count as apart only if a larger one can't bring them together.
@@ -12,8 +12,15 @@ const least_plot_height = 176.0
 const name_offset = 23.0
 
 // A box that's tied to a place on the plot, which `x` and `y` give as percentages. The rest is in
-// pixels, and `drop` is how far below that place the box's center is.
-pub data Spot { x: F64, y: F64, drop: F64 = 0.0, half_width: F64, half_height: F64 }
+// pixels, and the box's center is `shift` to the right of that place and `drop` below it.
+pub data Spot {
+  x: F64,
+  y: F64,
+  shift: F64 = 0.0,
+  drop: F64 = 0.0,
+  half_width: F64,
+  half_height: F64,
+}
 
 fn disc(frame: Frame, point: Point, radius: F64) -> Spot {
   Spot {
@@ -24,8 +31,30 @@ fn disc(frame: Frame, point: Point, radius: F64) -> Spot {
   }
 }
 
-fn Spot.name(self, drop: F64, half_width: F64) -> Spot {
-  Spot { ..self, drop, half_width, half_height: 10.0 }
+// The places where a mark's name could go, best first: above or below it, beside it, and then in
+// one of two rows beyond the other mark. The plot is high enough for those rows on one side.
+fn Spot.places_for_name(self, other: Spot, usual_drop: F64, half_width: F64) -> List<Spot> {
+  name = Spot { ..self, half_width, half_height: 10.0 }
+  aside = half_width + @half_width + 1.0
+  var places = [usual_drop, -usual_drop].map(drop => Spot { ..name, drop })
+  for shift in [aside, -aside] { places.push(Spot { ..name, shift }) }
+  for rows in [1.0, 2.0] {
+    places.push(Spot { ..name, y: min(@y, other.y), drop: -rows * name_offset })
+    places.push(Spot { ..name, y: max(@y, other.y), drop: rows * name_offset })
+  }
+
+  places.map(place => place.on_plot()).filter(place => place.is_clear_of([self, other]))
+}
+
+// Moves a box in from the plot's edges, with a pixel to spare.
+fn Spot.on_plot(self) -> Spot {
+  (left, top) = (@x * least_plot_width / 100.0, @y * least_plot_height / 100.0)
+  (across, down) = (@half_width + 1.0, @half_height + 1.0)
+  Spot {
+    ..self,
+    shift: @shift.clamp(across - left, least_plot_width - across - left),
+    drop: @drop.clamp(down - top, least_plot_height - down - top),
+  }
 }
 
 fn Spot.distance(self, other: Spot) -> F64 { (other.x - @x).hypot(other.y - @y) }
@@ -35,11 +64,18 @@ fn Spot.is_above(self, other: Spot) -> Bool {
   gap >= 0.0 and gap + other.drop - @drop >= @half_height + other.half_height
 }
 
+fn Spot.is_left_of(self, other: Spot) -> Bool {
+  gap = (other.x - @x) * least_plot_width / 100.0
+  gap >= 0.0 and gap + other.shift - @shift >= @half_width + other.half_width
+}
+
 fn Spot.is_clear_of(self, others: [Spot]) -> Bool {
-  others.all(other => {
-    gap = (other.x - @x).abs() * least_plot_width / 100.0
-    gap >= @half_width + other.half_width or @is_above(other) or other.is_above(self)
-  })
+  others.all(
+    other => @is_left_of(other)
+      or other.is_left_of(self)
+      or @is_above(other)
+      or other.is_above(self)
+  )
 }
 
 // There's a letter for each timing, unless its curve is out of view.
@@ -54,25 +90,16 @@ pub fn Labels.new(
   timings: [Timing],
 ) -> Labels {
   dot = disc(frame, twin, 7.0)
-  var labels = Labels {
-    twin: dot.name(-name_offset, if is_twin_away { 60.0 } else { 18.0 }),
-    log: none,
-    letters: Map(),
-  }
-
+  ring = log.map(point => disc(frame, point, 12.0))
+  twin_places =
+    dot.places_for_name(ring else dot, -name_offset, if is_twin_away { 60.0 } else { 18.0 })
+  var labels = Labels { twin: twin_places[0], log: none, letters: Map() }
   var taken: List<Spot> = [dot]
-  if log is some(point) {
-    ring = disc(frame, point, 12.0)
-    var name = ring.name(name_offset, 14.0)
-
-    // The names can clash only if the twin is below the ring, and then they change sides.
-    if not labels.twin.is_clear_of([ring, name]) or not name.is_clear_of([dot]) {
-      labels.twin.drop = name_offset
-      name.drop = -name_offset
-    }
-
-    labels.log = name
-    taken.extend([ring, name])
+  if ring is some(mark) {
+    (twin_name, log_name) = best_pair(twin_places, mark.places_for_name(dot, name_offset, 14.0))
+    labels.twin = twin_name
+    labels.log = log_name
+    taken.extend([mark, log_name])
   }
 
   taken.push(labels.twin)
@@ -83,6 +110,19 @@ pub fn Labels.new(
   }
 
   labels
+}
+
+// The two places that are clear of each other, and the least way down their lists.
+fn best_pair(ones: [Spot], others: [Spot]) -> (Spot, Spot) {
+  var pairs = List<(Int, Spot, Spot)>()
+  for i, one in ones {
+    for j, other in others {
+      if one.is_clear_of([other]) { pairs.push((i + j, one, other)) }
+    }
+  }
+
+  (_, one, other) = pairs.min_by(pair => pair.0) else panic("there's a row for each name")
+  (one, other)
 }
 
 // How far along its curve each peg's letter is, if there's room. They differ, since two curves can

@@ -8,11 +8,11 @@ const plot_sizes: List<(F64, F64)> = [
 
 // Where a spot's center is on a plot of some size.
 fn pixels(spot: Spot, width: F64, height: F64) -> (F64, F64) {
-  (spot.x * width / 100.0, spot.y * height / 100.0 + spot.drop)
+  (spot.x * width / 100.0 + spot.shift, spot.y * height / 100.0 + spot.drop)
 }
 
 fn touch(one: Spot, other: Spot, width: F64, height: F64) -> Bool {
-  across = (one.x - other.x) * width / 100.0
+  across = (one.x - other.x) * width / 100.0 + one.shift - other.shift
   down = (one.y - other.y) * height / 100.0 + one.drop - other.drop
   across.abs() < one.half_width + other.half_width
     and down.abs() < one.half_height + other.half_height
@@ -98,7 +98,10 @@ fn expect_names_placed(frame: Frame, twin: Point, is_away: Bool, log: Point?) {
       expect is_on_plot(name, width, height)
       expect not (marks + names[..i]).any(other => touch(name, other, width, height))
       (at, mark) = (pixels(name, width, height), pixels(marks[i], width, height))
-      expect (at.0 - mark.0).abs() <= name.half_width + 30.0 and (at.1 - mark.1).abs() <= 50.0
+      expect (at.0 - mark.0).abs() <= name.half_width + 30.0
+
+      // If both marks are at an edge, the names may be stacked beyond the two of them.
+      expect marks.any(either => (at.1 - pixels(either, width, height).1).abs() <= 50.0)
     }
   }
 }

@@ -122,7 +122,7 @@ view Marker(point: Point, frame: Frame, children: view()) {
 
 view Label(spot: Spot, children: view()) {
   <svg class="label" x="{spot.x.to_fixed(2)}%" y="{spot.y.to_fixed(2)}%">
-    <g transform="translate(0 {spot.drop})">children()</g>
+    <g transform="translate({spot.shift} {spot.drop})">children()</g>
   </svg>
 }
 

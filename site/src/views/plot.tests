@@ -1,5 +1,5 @@
 import test_tabs { BrowserTab, css, open_tab }
-import ../helpers { attribute, number, open_window, time_from }
+import ../helpers { attribute, load, number, open_window, time_from }
 
 with test_tabs
 
@@ -124,5 +124,31 @@ test "on a phone, the close-up shows all of a distant twin's label" {
     tab.resize(width, 844)
     expect tab.texts(css(".twin-dot")) == ["twin, further off"]
     expect_names_on_the_plot(tab)
+  }
+}
+
+test "the names are drawn on the plot whichever way the twin is from the log" {
+  set_time_limit(120s)
+  tab = open_window(each(320, 1100), 700, "/")
+  tab.click("Champion")
+  for letter in ["A", "C"] { time_from(tab, letter) }
+  tab.click("Take down")
+  twins: List<List<(Int, Int)>> = [
+    [(1, 9), (2, 9)],
+    [(1, 9), (9, 9)],
+    [(8, 9), (9, 9)],
+    [(4, 9), (5, 9)],
+    [(1, 7), (5, 1), (9, 6)],
+  ]
+
+  for plugs in twins {
+    load(tab, plugs)
+    for zoom in ["Close up", "Whole"] {
+      tab.click(zoom)
+      expect_names_on_the_plot(tab)
+      expect_apart(tab, 5)
+    }
+
+    tab.click("Empty")
   }
 }
