@@ -1,4 +1,4 @@
-import test_tabs { BrowserTab, css, open_tab, role }
+import test_tabs { BrowserTab, css, open_tab, role, wait }
 import ./helpers { load, twin }
 
 with test_tabs
@@ -25,4 +25,29 @@ test "with a doubled slash in the address, lead can be poured after a bad link" 
   expect tab.texts(role(:alert)) == ["That link isn't a log that can be played."]
   load(tab, [(5, 4)])
   expect twin(tab) == [(5, 4)] and tab.count(role(:alert)) == 0
+}
+
+test "at any path, the page makes a link that opens, and can leave one and come back" {
+  set_time_limit(120s)
+  (path, plain) = each(
+    ("/", "/"),
+    ("//", "/"),
+    ("////?from=//a-friend", "/"),
+    ("/index.html", "/index.html"),
+    ("//index.html", "/index.html"),
+  )
+
+  tab = open_tab("/.{path}#11e44a769ba")
+  load(tab, [(6, 9)])
+  tab.click("Send to a friend")
+  expect tab.value("Link") == "https://page.test{plain}#7051ea41056"
+  tab.press("escape")
+  wait(1s)
+  tab.click("Back to my logs")
+  expect tab.address() == plain and clue(tab) == "Log 1 has been doctored."
+  tab.back()
+  expect clue(tab) == "A friend has doctored this log."
+  tab.visit("/.{path}#11e44a769b")
+  load(tab, [(5, 4)])
+  expect tab.address() == plain and twin(tab) == [(5, 4)]
 }
