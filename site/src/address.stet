@@ -8,7 +8,13 @@ pub var code = read_code()
 
 fn read_code() -> Text { Window.address().cut('#').1 else "" }
 
-fn path() -> Text { Window.address().cut('#').0.cut('?').0 }
+const slashes = ascii_set("/")
+
+// This begins with just one slash, since two would make it another site's address.
+fn path() -> Text {
+  given = Window.address().cut('#').0.cut('?').0
+  "/{given[given.bytes.skip(0, slashes)..]}"
+}
 
 // A link that's pasted in, and Back and Forward, change the code without a reload.
 task follow {
