@@ -1,5 +1,6 @@
 // However the player comes and goes, an unreadable save isn't replaced without their being told.
 import test_tabs { BrowserTab, css, open_blank_tab, role, wait }
+import ./helpers { open_window }
 import ./puzzle { Level }
 
 with test_tabs
@@ -73,4 +74,12 @@ test "the message outlasts a reload and a friend's log, and comes for a save tha
   ]
 
   expect_to_be_told(each(routes))
+}
+
+test "the message is in the window after going back from a friend's log that was scrolled" {
+  set_time_limit(120s)
+  tab = open_window(390, 844, "/#7051ea41056", save: "oops")
+  tab.scroll_by(css("html"), 0.0, tab.bounding_box(css(".clue")).y)
+  tab.click("Back to my logs")
+  expect tab.bounding_box(role(:alert)).y >= 0.0 and tab.is_focused(css(".clue"))
 }
