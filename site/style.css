@@ -95,7 +95,7 @@ html:not(:has(:modal)) { overflow-y: scroll }
 .clue { margin: 0; font: 1.1875rem var(--font-heading); outline: none }
 .standing { display: flex; flex-wrap: wrap; align-items: baseline; gap: 0 1rem }
 .score, .total { margin: 0; color: var(--muted-foreground) }
-.worth { font-size: 0.9375rem; font-weight: 700 }
+.worth { font-size: 0.9375rem; font-weight: 700; text-align: center }
 
 .panel {
   min-width: 0;

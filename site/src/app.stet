@@ -48,8 +48,11 @@ view Page() {
 
 // These are outside the stage, since the player's own log may have been tossed.
 view Messages() {
-  live about_link: Text? =
-    if game.is_link_unplayable { "That link isn't a log that can be played." } else { none }
+  live about_link: Text? = if game.is_link_unplayable {
+    "That link isn't a log that can be played."
+  } else {
+    none
+  }
 
   <Message text={@about_link}/>
   <Message text={game.shown_replacement.map(words.replacement)}/>

@@ -39,7 +39,8 @@ pub fn load(tab: BrowserTab, plugs: [(Int, Int)]) {
 
 // The twin's plugs, in the form that `load` takes.
 pub fn twin(tab: BrowserTab) -> List<(Int, Int)> {
-  List.filled_by(9, slot => (slot + 1, tab.count(css(".slot:nth-of-type({slot + 1}) .poured"))))
+  List
+    .filled_by(9, slot => (slot + 1, tab.count(css(".slot:nth-of-type({slot + 1}) .poured"))))
     .filter(((_, pounds)) => pounds > 0)
 }
 

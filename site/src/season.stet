@@ -20,7 +20,8 @@ pub type Move =
 // What takes the place of a save that can't be read: a new game, or the one that a tab already had.
 pub type Replacement = new_game | open_game
 
-// `untold` is a replacement that the player has yet to make a move in sight of.
+// `untold` says that this game replaced such a save, until a move is made with that message
+// showing.
 pub type Season {
   pub readonly level: Level = :novice,
   levels: Map<Level, Progress> = Map(),
@@ -83,8 +84,8 @@ pub fn Season.make(edit self, move: Move, seen: Deal) {
   }
 }
 
-// Goes with each move. The player has been told of a replacement only if its message was `shown`
-// as they made that move.
+// Goes with each move. `made` is the replacement that this move makes, and `shown` is the one whose
+// message the player could see as they made it.
 pub fn Season.note_replacement(edit self, made: Replacement?, shown: Replacement?) {
   claim @level == old @level and identical(@levels, old @levels)
 

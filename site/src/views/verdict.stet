@@ -50,7 +50,9 @@ pub view VerdictPanel() {
     </button>
     <small id="toss-hint">
       needs = words.needs(game.sight.clue)
-      <Steady longest={needs}>if game.sight.can_toss { "You get one toss." } else { {needs} }</Steady>
+      <Steady longest={needs}>
+        if game.sight.can_toss { "You get one toss." } else { {needs} }
+      </Steady>
     </small>
   </section>
 }
