@@ -157,3 +157,13 @@ test "the slots keep their place in a window that's scrolled to the foot of the 
     expect twin(tab) == [(5, 3)]
   }
 }
+
+test "the slots keep their place in a short, scrolled window as the notebook outgrows the chart" {
+  set_time_limit(120s)
+  tab = open_window(1366, 500, "/")
+  for peg in ["A", "B", "C", "D", "E", "F"] { tab.click("Hang from peg {peg}") }
+  tab.scroll_by(css("html"), 0.0, tab.bounding_box(css(".slots")).y - 150.0)
+  slots = tab.bounding_box(css(".slots"))
+  wait(6s)
+  expect tab.count(css(".peg-chip")) == 6 and tab.bounding_box(css(".slots")) == slots
+}

@@ -1,6 +1,8 @@
 .swing { display: flex; flex-direction: column; padding-bottom: 0; overflow: hidden }
 
+/* The browser mustn't scroll to follow the scene's words as it grows, since the slots would move. */
 .scene {
+  overflow-anchor: none;
   flex: 1 1 0;
   min-height: 24rem;
   width: calc(100% + 2 * var(--panel-padding));
