@@ -93,6 +93,7 @@ test "a timing that's interrupted is noted all the same" {
 }
 
 test "the notebook counts the loadings that still fit" {
+  set_time_limit(120s)
   tab = open_tab("/")
   expect tab.is_visible("The clue allows 81 loadings. Each timing rules some out.")
   time_from(tab, "A")

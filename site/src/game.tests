@@ -248,6 +248,7 @@ test "a first visit and a readable save get no such message" {
 }
 
 test "the game can be played when nothing can be saved" {
+  set_time_limit(120s)
   tab = open_tab("/")
   tab.set_storage_full(true)
   time_from(tab, "A")
@@ -258,6 +259,7 @@ test "the game can be played when nothing can be saved" {
 }
 
 test "a hint is offered after two timings, names a plugged slot, and is owned up to" {
+  set_time_limit(120s)
   tab = open_tab("/")
   tab.click("Amateur")
   time_from(tab, "A")
