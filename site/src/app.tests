@@ -1,5 +1,5 @@
-import test_tabs { BrowserTab, css, open_blank_tab, open_tab, wait }
-import ./helpers { attribute, time_from, toss_on_a_guess }
+import test_tabs { BrowserTab, css, open_tab, wait }
+import ./helpers { attribute, open_page, time_from, toss_on_a_guess }
 
 with test_tabs
 
@@ -128,9 +128,7 @@ test "the help opens and closes" {
 }
 
 test "with reduced motion, times and the toss come at once, and nothing swings" {
-  tab = open_blank_tab()
-  tab.set_reduced_motion(true)
-  tab.visit("/")
+  tab = open_page(reduced_motion: true, every_frame: true)
   tab.click("Hang from peg A")
   expect tab.texts(css(".reading")) == ["10.698 s", "10.862 s"]
     and tab.texts(css(".peg-chip")) == ["A"]
@@ -144,9 +142,7 @@ test "with reduced motion, times and the toss come at once, and nothing swings" 
 
 test "both screens fit a phone, a tablet and a laptop" {
   set_time_limit(120s)
-  tab = open_tab("/")
-  tab.set_reduced_motion(true)
-  tab.resize(each(340, 768, 1100), 800)
+  tab = open_page(window: (each(340, 768, 1100), 800), reduced_motion: true)
   tab.click("Amateur")
   tab.click("Hang from peg C")
   tab.type("Slot 1", "8")
@@ -159,8 +155,7 @@ test "both screens fit a phone, a tablet and a laptop" {
 
 test "pressing an ingot, or dragging to one, pours up to that ingot" {
   set_time_limit(120s)
-  tab = open_tab("/")
-  tab.resize(1360, 800)
+  tab = open_page(window: (1360, 800))
   slider = tab.bounding_box("Slot 3")
   for pounds in [4, 9, 1] {
     ingot = tab.bounding_box(css(".slot:nth-of-type(3) i:nth-child({10 - pounds})"))

@@ -1,7 +1,7 @@
 // A double click or a double tap on a button does just what a single one does.
 import test_tabs { BrowserTab, css, wait }
 import ./helpers {
-  Place, findings, ingot, load, middle, open_window, point_to, time_from, toss_on_a_guess, touch,
+  Place, findings, ingot, load, middle, open_page, point_to, time_from, toss_on_a_guess, touch,
   twin,
 }
 
@@ -36,7 +36,7 @@ fn double_press(tab: BrowserTab, pointer: Pointer, button: Str) {
 
 test "a double click on the way back from a friend's toss leaves the player's own twin alone" {
   set_time_limit(120s)
-  tab = open_window(1024, 768, "/")
+  tab = open_page(window: (1024, 768))
   load(tab, [(5, 7)])
   tab.visit("/#11e44a769ba")
   load(tab, [(1, 5), (2, 6), (6, 7)])
@@ -50,7 +50,7 @@ test "a double click on the way back from a friend's toss leaves the player's ow
 test "a double click that closes the send dialog leaves the twin alone" {
   set_time_limit(120s)
   pointer = each(Pointer.all)
-  tab = open_window(768, 1024, "/", has_touch: pointer is :finger)
+  tab = open_page(window: (768, 1024), has_touch: pointer is :finger)
   load(tab, [(6, 9)])
   tab.click("Send to a friend")
   double_press(tab, pointer, "Close")
@@ -59,7 +59,7 @@ test "a double click that closes the send dialog leaves the twin alone" {
 
 test "a double tap on either of the drill's answers leaves the twin alone, and a later tap pours" {
   set_time_limit(120s)
-  tab = open_window(390, 844, "/", has_touch: true)
+  tab = open_page(window: (390, 844), has_touch: true)
   tab.click("Champion")
   for letter in ["A", "C"] { time_from(tab, letter) }
   load(tab, [(1, 7), (5, 1), (9, 6)])
@@ -101,7 +101,7 @@ test "on every button that opens or closes a dialog or changes the screen, a dou
     (1366, 768, Pointer.mouse),
   )
 
-  tab = open_window(width, height, "/", has_touch: pointer is :finger)
+  tab = open_page(window: (width, height), has_touch: pointer is :finger)
   load(tab, [(5, 7)])
   tab.visit("/#7051ea41056")
   load(tab, [(4, 9)])
@@ -132,7 +132,7 @@ test "on every button that opens or closes a dialog or changes the screen, a dou
 
 test "a press counts once it's half a second later or 24 pixels away, and so does any key" {
   set_time_limit(120s)
-  tab = open_window(768, 1024, "/")
+  tab = open_page(window: (768, 1024))
   load(tab, [(6, 9)])
   tab.click("Send to a friend")
   tab.set_frame_rate(60)
@@ -153,7 +153,7 @@ test "a press counts once it's half a second later or 24 pixels away, and so doe
 test "quick presses on the pegs and on the bench all count" {
   set_time_limit(120s)
   pointer = each(Pointer.all)
-  tab = open_window(390, 1400, "/", has_touch: pointer is :finger)
+  tab = open_page(window: (390, 1400), has_touch: pointer is :finger)
   for peg in ["B", "C"] {
     press(tab, pointer, middle(tab.bounding_box("Hang from peg {peg}")))
   }

@@ -1,7 +1,7 @@
 // Playing a log that a friend has sent.
-import test_tabs { BrowserTab, css, open_blank_tab, open_tab, role, wait }
+import test_tabs { BrowserTab, css, open_tab, role, wait }
 import ./helpers {
-  drill, findings, load, log_times, open_timed, open_window, save_text, time_from, toss_on_a_guess,
+  drill, findings, load, log_times, open_page, open_timed, save_text, time_from, toss_on_a_guess,
 }
 import ./season { Progress }
 
@@ -11,13 +11,6 @@ const one_plug = "/#7051ea41056"     // This hides 9 lb in slot 6.
 const two_plugs = "/#082e0795fd5"    // This hides 4 lb in slot 1 and 8 lb in slot 5.
 const three_plugs = "/#11e44a769ba"  // This hides 5, 6 and 7 lb in slots 1, 2 and 6.
 
-fn open_link(address: Str) -> BrowserTab {
-  tab = open_blank_tab()
-  tab.set_frame_rate(4)
-  tab.visit(address)
-  tab
-}
-
 fn clue(tab: BrowserTab) -> Text { tab.texts(css(".clue")).join("") }
 
 fn is_untouched(tab: BrowserTab) -> Bool {
@@ -25,7 +18,7 @@ fn is_untouched(tab: BrowserTab) -> Bool {
 }
 
 test "a link to one plug keeps its weight secret, and can be won without saving anything" {
-  tab = open_link(one_plug)
+  tab = open_page(one_plug)
   expect clue(tab)
     == "A friend has doctored this log. It hides 1 plug of lead, weighing from 1 to 9 lb."
   expect is_untouched(tab)
@@ -43,7 +36,7 @@ test "a link to one plug keeps its weight secret, and can be won without saving 
 
 test "a friend's log has the pegs, the ring, the advice, drilling and the hint" {
   set_time_limit(120s)
-  tab = open_link(three_plugs)
+  tab = open_page(three_plugs)
   expect clue(tab)
     == "A friend has doctored this log. It hides 3 plugs of lead, weighing 18 lb in all."
   tab.click("Hang from peg A")
@@ -69,7 +62,7 @@ test "a friend's log has the pegs, the ring, the advice, drilling and the hint" 
 }
 
 test "a friend's log can be lost, and a reload starts it over" {
-  tab = open_link(two_plugs)
+  tab = open_page(two_plugs)
   time_from(tab, "A")
   expect log_times(tab) == ["A", "10.631 s"]
   expect tab.is_visible("3 of the 252 allowed loadings fit the log's times. Try another peg.")
@@ -94,10 +87,7 @@ fn words_about_points(tab: BrowserTab) -> List<Text> {
 
 test "a friend's log never shows a worth, a price, points or a score" {
   set_time_limit(120s)
-  tab = open_blank_tab()
-  tab.set_frame_rate(4)
-  tab.store(:local, "loaded-caber", save_text(:novice, Progress { results: [true], earned: [9] }))
-  tab.visit(three_plugs)
+  tab = open_page(three_plugs, save: save_text(:novice, Progress { results: [true], earned: [9] }))
   last_plug = each((6, 7), (7, 7))
   always(
     () => words_about_points(tab).is_empty(),
@@ -123,7 +113,7 @@ test "winning a friend's log changes nothing in the player's own game, in any ta
   other.click("Take down")
   wait(2s)
   (save, screen) = (other.stored(:local, "loaded-caber"), other.screen())
-  tab = open_link(three_plugs)
+  tab = open_page(three_plugs)
   time_from(tab, "C")
   drill(tab, 1)
   load(tab, [(2, 6), (6, 7)])
@@ -142,7 +132,7 @@ test "winning a friend's log changes nothing in the player's own game, in any ta
 }
 
 test "the way back is offered during a timing and during the toss, and keeps the keyboard's place" {
-  tab = open_link(one_plug)
+  tab = open_page(one_plug)
   tab.click("Hang from peg A")
   if each(false, true) {
     load(tab, [(1, 1)])
@@ -170,7 +160,7 @@ test "going back to a log that was tossed shows its result, which hasn't been sc
 }
 
 test "choosing any level leaves a friend's log for good, even the level that was in play" {
-  tab = open_link(two_plugs)
+  tab = open_page(two_plugs)
   load(tab, [(1, 4)])
   expect tab.count(css("[aria-selected=true]")) == 0
   level = each("Novice", "Champion")
@@ -183,7 +173,7 @@ test "choosing any level leaves a friend's log for good, even the level that was
 }
 
 test "what's done on one friend's log is gone on another, and on coming back to it" {
-  tab = open_link(two_plugs)
+  tab = open_page(two_plugs)
   time_from(tab, "A")
   tab.visit(one_plug)
   expect is_untouched(tab) and clue(tab).contains("1 plug")
@@ -194,7 +184,7 @@ test "what's done on one friend's log is gone on another, and on coming back to 
 }
 
 test "a question that was left open goes with the friend's log, and doesn't toss the player's own" {
-  tab = open_link(one_plug)
+  tab = open_page(one_plug)
   tab.click("Back to my logs")
   load(tab, [(4, 9)])
   tab.back()
@@ -207,7 +197,7 @@ test "a question that was left open goes with the friend's log, and doesn't toss
 }
 
 test "tabs that play the same link, and the player's own game, at once don't disturb each other" {
-  (one, other, own) = (open_link(one_plug), open_link(one_plug), open_link("/"))
+  (one, other, own) = (open_page(one_plug), open_page(one_plug), open_page())
   one.click("Hang from peg A")
   other.click("Hang from peg D")
   load(one, [(4, 9)])
@@ -222,9 +212,7 @@ test "tabs that play the same link, and the player's own game, at once don't dis
 }
 
 test "a save that can't be read is left alone by a friend's log, and mentioned on going back" {
-  tab = open_blank_tab()
-  tab.store(:local, "loaded-caber", "oops")
-  tab.visit(one_plug)
+  tab = open_page(one_plug, save: "oops")
   expect tab.count(role(:alert)) == 0
   load(tab, [(4, 9)])
   tab.click("Back to my logs")
@@ -240,7 +228,7 @@ test "a link that can't be played opens the player's own game, and says so until
   save = own.stored(:local, "loaded-caber")
 
   // After those that are cut short come one with a slip, one with four plugs, and an unfair one.
-  tab = open_link(
+  tab = open_page(
     each("/#11e44a769b", "/#1", "/#11e44a769bb", "/#19a987374c6", "/#61d5393b0dc", "/#%E0%A4%A")
   )
   expect tab.texts(role(:alert)) == [refusal] and tab.texts(css(".peg-chip")) == ["D"]
@@ -271,8 +259,7 @@ test "a bad link is mentioned over a log that has been tossed, and an ordinary v
 
 test "the move that clears a bad link's message leaves the focus and the page where they are" {
   set_time_limit(120s)
-  tab = open_link("/#11e44a769b")
-  tab.resize(390, 600)
+  tab = open_page("/#11e44a769b", window: (390, 600))
   tab.press_in("Slot 3", "up")
   tab.press("up")
   expect not tab.is_visible(refusal) and tab.value("Slot 3") == "2"
@@ -284,7 +271,7 @@ const apology = "Your saved game couldn't be read, so this is a new one."
 test "choosing a level from a friend's log says that the save couldn't be read, until the next move" {
   set_time_limit(120s)
   level = each("Amateur", "Novice")
-  tab = open_window(1280, 800, three_plugs, save: "oops")
+  tab = open_page(three_plugs, save: "oops", window: (1280, 800))
   tab.click(level)
   expect tab.texts(css("[aria-selected=true]")) == [level] and clue(tab).starts_with("Log 1 ")
   expect tab.texts(role(:alert)) == [apology]
@@ -294,7 +281,7 @@ test "choosing a level from a friend's log says that the save couldn't be read, 
 }
 
 test "choosing a level from a friend's log brings no message with no save, or a readable one" {
-  tab = open_window(1280, 800, three_plugs, save: each(none, save_text(:open, Progress {})))
+  tab = open_page(three_plugs, save: each(none, save_text(:open, Progress {})), window: (1280, 800))
   tab.click(each("Amateur", "Novice"))
   expect clue(tab).starts_with("Log 1 ") and tab.count(role(:alert)) == 0
 }

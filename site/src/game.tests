@@ -1,5 +1,5 @@
-import test_tabs { BrowserTab, css, open_blank_tab, open_tab, role, wait }
-import ./helpers { log_times, save_text, time_from, toss_on_a_guess }
+import test_tabs { BrowserTab, css, open_tab, role, wait }
+import ./helpers { log_times, open_page, save_text, time_from, toss_on_a_guess }
 import ./season { Progress }
 
 with test_tabs
@@ -167,9 +167,7 @@ fn save_with_twin(slots: Str) -> Text {
 }
 
 test "a save with a lawful twin is read, and written back in the same shape" {
-  tab = open_tab("/")
-  tab.store(:local, "loaded-caber", save_with_twin("9,0,0,0,0,0,0,0,0"))
-  tab.reload()
+  tab = open_page(save: save_with_twin("9,0,0,0,0,0,0,0,0"))
   expect tab.has_text(css(".clue"), "Log 2 ") and tab.count(css(".poured")) == 9
   tab.type("Slot 9", "1")
   expect tab.stored(:local, "loaded-caber") == save_with_twin("9,0,0,0,0,0,0,0,1")
@@ -186,24 +184,15 @@ test "a save that can't be read gives a new game" {
     `{"level": "novice", "levels": {"novice": {"twin": [99]}}}`,
   )
 
-  tab = open_tab("/")
-  tab.store(:local, "loaded-caber", text)
-  tab.reload()
+  tab = open_page(save: text)
   expect tab.has_text(css(".clue"), "Log 1 ") and tab.count(css(".poured")) == 0
   expect tab.texts(role(:alert)) == [apology]
 }
 
 const apology = "Your saved game couldn't be read, so this is a new one."
 
-fn open_unreadable_save() -> BrowserTab {
-  tab = open_blank_tab()
-  tab.store(:local, "loaded-caber", "oops")
-  tab.visit("/")
-  tab
-}
-
 test "the page says that a save can't be read until the next move, and keeps its text" {
-  tab = open_unreadable_save()
+  tab = open_page(save: "oops")
   expect tab.texts(role(:alert)) == [apology] and tab.has_text(css(".clue"), "Log 1 ")
   tab.click("How to play")
   tab.click("Got it")
@@ -217,7 +206,7 @@ test "the page says that a save can't be read until the next move, and keeps its
 }
 
 test "a move ends the message even if it can't be saved" {
-  tab = open_unreadable_save()
+  tab = open_page(save: "oops")
   tab.set_storage_full(true)
   for number in [1, 2] {
     tab.type("Slot {number}", "1")

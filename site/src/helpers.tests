@@ -10,6 +10,42 @@ import ./loading { Loading }
 import ./puzzle { Level }
 import ./season { Progress }
 
+// Opens a tab that's set up before the page loads. `test_tabs.open_tab` does for one that needs
+// nothing. Waits are quicker at four frames a second, so a test that watches motion has to ask for
+// `every_frame`. With no `save`, the tab finds whatever its browser has.
+pub fn open_page(
+  address: Str = "/",
+  save: Str? = none,
+  window: (Int, Int)? = none,
+  has_touch: Bool = false,
+  reduced_motion: Bool = false,
+  every_frame: Bool = false,
+  browser: Str = "tab",
+) -> BrowserTab {
+  tab = open_blank_tab(browser: browser)
+  if save is not none { tab.store(:local, "loaded-caber", save) }
+  if has_touch { tab.add_touch_screen() }
+  if window is some((width, height)) { tab.resize(width, height) }
+  if reduced_motion { tab.set_reduced_motion(true) }
+  if not every_frame { tab.set_frame_rate(4) }
+  tab.visit(address)
+  tab
+}
+
+// Opens a level's first log, and times it from some pegs.
+pub fn open_timed(level: Str, letters: [Str]) -> BrowserTab {
+  tab = open_page()
+  tab.click(level)
+  for letter in letters { time_from(tab, letter) }
+  tab
+}
+
+// Opens a log of the old order that has just been tossed.
+pub fn watch_toss(level: Level, log_number: Int, twin: Loading) -> BrowserTab {
+  progress = Progress { results: List.filled(log_number - 1, false), twin, is_tossed: true }
+  open_page(save: save_text(level, progress), every_frame: true)
+}
+
 pub fn time_from(tab: BrowserTab, letter: Str) {
   tab.click("Hang from peg {letter}")
   wait(6s)
@@ -21,16 +57,6 @@ pub fn drill(tab: BrowserTab, slot_number: Int) {
 }
 
 pub fn findings(tab: BrowserTab) -> List<Text> { tab.texts(css(".findings li")) }
-
-// Opens a level's first log, and times it from some pegs.
-pub fn open_timed(level: Str, letters: [Str]) -> BrowserTab {
-  tab = open_blank_tab()
-  tab.set_frame_rate(4)
-  tab.visit("/")
-  tab.click(level)
-  for letter in letters { time_from(tab, letter) }
-  tab
-}
 
 // Pours each (slot number, pounds) into the twin.
 pub fn load(tab: BrowserTab, plugs: [(Int, Int)]) {
@@ -73,35 +99,10 @@ pub fn save_text(level: Level, progress: Progress) -> Text {
     .replace("PROGRESS", json.encode(progress))
 }
 
-// Opens a tab on a log of the old order that has just been tossed.
-pub fn watch_toss(level: Level, log_number: Int, twin: Loading) -> BrowserTab {
-  tab = open_blank_tab()
-  progress = Progress { results: List.filled(log_number - 1, false), twin, is_tossed: true }
-  tab.store(:local, "loaded-caber", save_text(level, progress))
-  tab.visit("/")
-  tab
-}
-
 // The clue with the most lead in each level, and the two with the most that a friend can send.
 pub fn heaviest_clues() -> List<Clue> {
   Level.all.map(level => Clue { plugs: level.plugs, lead: level.totals.max() })
     + [Clue { plugs: 2, lead: 18 }, Clue { plugs: 3, lead: 27 }]
-}
-
-pub fn open_window(
-  width: Int,
-  height: Int,
-  address: Str,
-  save: Str? = none,
-  has_touch: Bool = false,
-) -> BrowserTab {
-  tab = open_blank_tab()
-  if has_touch { tab.add_touch_screen() }
-  tab.resize(width, height)
-  tab.set_frame_rate(4)
-  tab.store(:local, "loaded-caber", save)
-  tab.visit(address)
-  tab
 }
 
 // A place in the window. A person's hand stays there when the page moves under it.

@@ -1,6 +1,6 @@
 // The order of the logs as a player meets it, and saves from before there was one.
-import test_tabs { BrowserTab, css, open_blank_tab }
-import ./helpers { log_times, save_text, time_from, toss_on_a_guess }
+import test_tabs { BrowserTab, css }
+import ./helpers { log_times, open_page, save_text, time_from, toss_on_a_guess }
 import ./puzzle { Level }
 import ./season { Progress }
 
@@ -8,13 +8,6 @@ with test_tabs
 
 // The page wrote this when it drew each log by itself.
 const old_save = `{"level":"open","levels":[["open",{"results":[true,true,false,true,true,true,true],"twin":[0,6,0,0,0,0,0,0,0],"timed":["a","d"],"is_hinted":true,"is_tossed":false}],["champion",{"results":[true,false],"twin":[0,0,2,4,9,0,0,0,0],"timed":["b"],"is_hinted":false,"is_tossed":true}]]}`
-
-fn open_save(text: Str) -> BrowserTab {
-  tab = open_blank_tab()
-  tab.store(:local, "loaded-caber", text)
-  tab.visit("/")
-  tab
-}
 
 // Wins the log in play with the plugs that the new order has for it.
 fn win(tab: BrowserTab, level: Level, number: Int) {
@@ -30,8 +23,7 @@ fn win(tab: BrowserTab, level: Level, number: Int) {
 
 test "a new player gets the new order" {
   set_time_limit(120s)
-  tab = open_blank_tab()
-  tab.visit("/")
+  tab = open_page()
   tab.click("Open")
   for number in 1..=9 {
     win(tab, :open, number)
@@ -45,7 +37,7 @@ test "a level starts over once every fair log has been dealt" {
   (level, count, plugs) =
     each((Level.novice, 81, "7 lb in slot 5"), (Level.open, 1375, "6 lb in slot 2, 7 lb in slot 4"))
 
-  tab = open_save(save_text(level, Progress {
+  tab = open_page(save: save_text(level, Progress {
     results: List.filled(count - 1, true),
     order: :new_order,
   }))
@@ -65,7 +57,7 @@ test "a browser deals the listed logs that are fair by the least" {
   )
 
   progress = Progress { results: List.filled(number - 1, true), order: :new_order }
-  tab = open_save(save_text(level, progress))
+  tab = open_page(save: save_text(level, progress))
   expect not tab.overflows_horizontally(css("html"))  // This needs Chromium.
   win(tab, level, number)
   expect tab.texts(css("figcaption"))[0] == "The log: {plugs}"
@@ -73,7 +65,7 @@ test "a browser deals the listed logs that are fair by the least" {
 
 test "an old save keeps its scores and each level's log, and then joins the new order" {
   set_time_limit(120s)
-  tab = open_save(old_save)
+  tab = open_page(save: old_save)
   expect tab.has_text(css(".clue"), "Log 8 ") and tab.value("Slot 2") == "6"
   expect tab.texts(css(".score")) == ["6 of 7 solved, and 4 in a row"]
   expect tab.count(css(".alert")) == 0
@@ -102,8 +94,8 @@ test "an old save keeps its scores and each level's log, and then joins the new 
 }
 
 test "an old save's log is kept even if no move has been made on it" {
-  tab = open_save(
-    old_save
+  tab = open_page(
+    save: old_save
       .replace(`"twin":[0,6,`, `"twin":[0,0,`)
       .replace(`["a","d"],"is_hinted":true`, `[],"is_hinted":false`)
   )
@@ -115,7 +107,7 @@ test "an old save's log is kept even if no move has been made on it" {
 
 test "the new order's plugs for that number don't win an old save's log" {
   twin = puzzle.deal(:open, 8, :new_order).hidden
-  tab = open_save(old_save.replace("0,6,0,0,0,0,0,0,0", twin.map(it => "{it}").join(",")))
+  tab = open_page(save: old_save.replace("0,6,0,0,0,0,0,0,0", twin.map(it => "{it}").join(",")))
   toss_on_a_guess(tab)
   tab.click("Skip to the result")
   tab.click("Next log")

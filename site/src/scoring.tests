@@ -1,6 +1,6 @@
 // The points as a player meets them.
-import test_tabs { BrowserTab, css, open_blank_tab, wait }
-import ./helpers { drill, findings, open_timed, time_from, toss_on_a_guess }
+import test_tabs { BrowserTab, css, wait }
+import ./helpers { drill, findings, open_page, open_timed, time_from, toss_on_a_guess }
 
 with test_tabs
 
@@ -115,9 +115,7 @@ const save_without_points = `{"level":"open","levels":[["open",{"results":[true,
 
 test "an older save's finished logs get no points, and its logs in play do" {
   set_time_limit(120s)
-  tab = open_blank_tab()
-  tab.store(:local, "loaded-caber", save_without_points)
-  tab.visit("/")
+  tab = open_page(save: save_without_points)
   expect tab.has_text(css(".clue"), "Log 3 ") and tab.is_visible("Hint: slot 5 has a plug")
   expect standing(tab) == ["1 of 2 solved", "Worth 8 points"]
   drill(tab, 5)

@@ -1,6 +1,6 @@
 // No claim says what a view draws, so these play two logs side by side, and compare the pages.
-import test_tabs { BrowserTab, css, open_blank_tab, wait }
-import ./helpers { drill, save_text }
+import test_tabs { BrowserTab, css, wait }
+import ./helpers { drill, open_page, save_text }
 import ./puzzle { Level }
 import ./season { Progress }
 
@@ -15,17 +15,6 @@ const lookalikes = [
   Lookalikes { level: :open, numbers: (48, 53), pegs: ["C", "F"], share_a_hint: true },
   Lookalikes { level: :champion, numbers: (29, 94), pegs: ["B", "E"], share_a_hint: true },
 ]
-
-fn open_log(level: Level, number: Int) -> BrowserTab {
-  tab = open_blank_tab(browser: "log {number}")
-  tab.store(:local, "loaded-caber", save_text(level, Progress {
-    results: List.filled(number - 1, false),
-  }))
-
-  tab.set_frame_rate(4)
-  tab.visit("/")
-  tab
-}
 
 // All that the page says, apart from the log's number and the score that goes with it.
 fn words(tab: BrowserTab, number: Int) -> Text {
@@ -62,7 +51,11 @@ test "two logs with the same clue, times, drillings and hint look alike until an
   set_time_limit(240s)
   pair = each(lookalikes)
   (first, second) = pair.numbers
-  (one, other) = (open_log(pair.level, first), open_log(pair.level, second))
+  [one, other] = [first, second].map(number => {
+    progress = Progress { results: List.filled(number - 1, false) }
+    open_page(save: save_text(pair.level, progress), browser: "log {number}")
+  }) else panic("a pair has two logs")
+
   expect words(one, first) == words(other, second)
 
   // The twin gets the first log's plugs, so it's right in one tab and wrong in the other.

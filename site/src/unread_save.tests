@@ -1,6 +1,6 @@
 // However the player comes and goes, an unreadable save isn't replaced without their being told.
-import test_tabs { BrowserTab, css, open_blank_tab, role, wait }
-import ./helpers { open_window }
+import test_tabs { BrowserTab, css, role, wait }
+import ./helpers { open_page }
 import ./puzzle { Level }
 
 with test_tabs
@@ -23,9 +23,7 @@ fn is_telling(tab: BrowserTab) -> Bool {
 // The player is owed a message from when the save is spoiled until they make a move in their own
 // game while it's showing. It shows whenever it's owed there, and at no other time.
 fn expect_to_be_told(steps: [Step]) {
-  tab = open_blank_tab()
-  tab.store(:local, "loaded-caber", "oops")
-  tab.visit("/#7051ea41056")
+  tab = open_page("/#7051ea41056", save: "oops")
   var is_owed = true
   for step in steps {
     was_telling = is_telling(tab)
@@ -78,7 +76,7 @@ test "the message outlasts a reload and a friend's log, and comes for a save tha
 
 test "the message is in the window after going back from a friend's log that was scrolled" {
   set_time_limit(120s)
-  tab = open_window(390, 844, "/#7051ea41056", save: "oops")
+  tab = open_page("/#7051ea41056", save: "oops", window: (390, 844))
   tab.scroll_by(css("html"), 0.0, tab.bounding_box(css(".clue")).y)
   tab.click("Back to my logs")
   expect tab.bounding_box(role(:alert)).y >= 0.0 and tab.is_focused(css(".clue"))

@@ -1,7 +1,7 @@
 // The slots keep their place, so that a press pours up to the ingot that it was aimed at.
 import test_tabs { BoundingBox, BrowserTab, css, wait }
 import ../helpers {
-  Place, drill, ingot, load, open_window, point_to, save_text, time_from, touch, twin,
+  Place, drill, ingot, load, open_page, point_to, save_text, time_from, touch, twin,
 }
 import ../season { Progress }
 
@@ -24,7 +24,7 @@ test "an ingot that's held while the stopwatch stops pours its own weight" {
     (1366, 768, "Champion", "A B C D", "E", 4),
   )
 
-  tab = open_window(width, height, "/")
+  tab = open_page(window: (width, height))
   tab.click(level)
   for letter in timed.words() { time_from(tab, letter) }
   tab.click("Hang from peg {peg}")
@@ -45,7 +45,7 @@ test "the press that clears a message pours its own weight" {
   ]
 
   (width, height, address, save, slot_number, pounds) = each(cases)
-  tab = open_window(width, height, address, save: save)
+  tab = open_page(address, save: save, window: (width, height))
   expect tab.texts(css(".alert")).size == 1
   press(tab, ingot(tab, slot_number, pounds))
   expect twin(tab) == [(slot_number, pounds)] and tab.texts(css(".alert")) == []
@@ -53,7 +53,7 @@ test "the press that clears a message pours its own weight" {
 
 test "a press that adds one plug too many pours its own weight" {
   set_time_limit(120s)
-  tab = open_window(1200, 800, "/")
+  tab = open_page(window: (1200, 800))
   tab.click("Amateur")
   load(tab, [(1, 1), (2, 1)])
   press(tab, ingot(tab, 5, 4))
@@ -63,7 +63,7 @@ test "a press that adds one plug too many pours its own weight" {
 
 test "a finger that drags in one plug too many pours up to the ingot that it stops on" {
   set_time_limit(120s)
-  tab = open_window(375, 667, "/", has_touch: true)
+  tab = open_page(window: (375, 667), has_touch: true)
   load(tab, [(1, 1)])
   (first, fourth) = (ingot(tab, 5, 1), ingot(tab, 5, 4))
   touch(tab, first, slide_to: fourth)
@@ -114,7 +114,7 @@ test "in any window, nothing that's done on a log moves its slots or shortens th
   ]
 
   (address, save, step_count) = each(starts)
-  tab = open_window(1280, 800, address, save: save)
+  tab = open_page(address, save: save, window: (1280, 800))
   var before = layouts(tab)
   for step in steps[..step_count] {
     match step {
@@ -141,7 +141,7 @@ test "in any window, nothing that's done on a log moves its slots or shortens th
 test "the slots keep their place in a window that's scrolled to the foot of the page" {
   set_time_limit(120s)
   (width, height) = each((320, 800), (390, 844), (1024, 768), (1100, 600), (1366, 768))
-  tab = open_window(width, height, "/#11e44a769b")
+  tab = open_page("/#11e44a769b", window: (width, height))
   for peg in ["A", "C"] {
     tab.click("Hang from peg {peg}")
     tab.scroll_by(css("html"), 0.0, 3000.0)
@@ -160,7 +160,7 @@ test "the slots keep their place in a window that's scrolled to the foot of the 
 
 test "the slots keep their place in a short, scrolled window as the notebook outgrows the chart" {
   set_time_limit(120s)
-  tab = open_window(1366, 500, "/")
+  tab = open_page(window: (1366, 500))
   for peg in ["A", "B", "C", "D", "E", "F"] { tab.click("Hang from peg {peg}") }
   tab.scroll_by(css("html"), 0.0, tab.bounding_box(css(".slots")).y - 150.0)
   slots = tab.bounding_box(css(".slots"))

@@ -1,5 +1,5 @@
-import test_tabs { BrowserTab, css, open_blank_tab, open_tab, wait }
-import ../helpers { attribute, drill, findings, log_times, open_timed, toss_on_a_guess }
+import test_tabs { BrowserTab, css, open_tab, wait }
+import ../helpers { attribute, drill, findings, log_times, open_page, open_timed, toss_on_a_guess }
 
 with test_tabs
 
@@ -97,11 +97,7 @@ test "the keyboard can drill or back out, and Enter pressed twice backs out" {
 
 test "a finger can drill on a phone" {
   set_time_limit(120s)
-  tab = open_blank_tab()
-  tab.add_touch_screen()
-  tab.set_reduced_motion(true)
-  tab.resize(320, 640)
-  tab.visit("/")
+  tab = open_page(window: (320, 640), has_touch: true, reduced_motion: true)
   for target in ["Hang from peg A", "Drill slot 5", "Drill it"] { tab.tap(target) }
   expect findings(tab) == ["Slot 5: 7 lb"] and tab.bounding_box("Drill slot 1").width >= 24.0
   expect not tab.overflows_horizontally(css("html"))
@@ -109,11 +105,7 @@ test "a finger can drill on a phone" {
 
 test "a double tap can't drill, even where the question's button comes up under the finger" {
   set_time_limit(120s)
-  tab = open_blank_tab()
-  tab.add_touch_screen()
-  tab.set_reduced_motion(true)
-  tab.resize(390, 640)
-  tab.visit("/")
+  tab = open_page(window: (390, 640), has_touch: true, reduced_motion: true, every_frame: true)
   for target in ["Hang from peg A", "Drill slot 8"] { tab.tap(target) }
   yes = tab.bounding_box("Drill it")
   tab.tap("Leave it")

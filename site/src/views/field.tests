@@ -1,5 +1,7 @@
-import test_tabs { BrowserTab, css, open_blank_tab, open_tab, wait }
-import ../helpers { attribute, heaviest_clues, number, numbers, toss_on_a_guess, watch_toss }
+import test_tabs { BrowserTab, css, open_tab, wait }
+import ../helpers {
+  attribute, heaviest_clues, number, numbers, open_page, toss_on_a_guess, watch_toss,
+}
 import ../loading { Loading }
 
 with test_tabs
@@ -94,9 +96,7 @@ test "a loss ends with the logs shown where they were furthest apart, and a line
 }
 
 test "with reduced motion, a loss shows its parting at once, and a win shows none" {
-  tab = open_blank_tab()
-  tab.set_reduced_motion(true)
-  tab.visit("/")
+  tab = open_page(reduced_motion: true, every_frame: true)
   pounds = each(6, 7)
   toss_first_open_log(tab, pounds)
   expect tab.is_visible("They turned as one!") == (pounds == 7)

@@ -1,5 +1,5 @@
 import test_tabs { BrowserTab, css, open_tab, wait }
-import ../helpers { attribute, numbers, time_from, toss_on_a_guess, watch_toss }
+import ../helpers { attribute, numbers, open_page, time_from, toss_on_a_guess, watch_toss }
 
 with test_tabs
 
@@ -131,8 +131,7 @@ fn is_in_window(tab: BrowserTab, selector: Str, window_height: Int) -> Bool {
 
 test "the toss can be seen on a phone that's held sideways" {
   set_time_limit(120s)
-  tab = open_tab("/")
-  tab.resize(844, 390)
+  tab = open_page(window: (844, 390), every_frame: true)
   tab.type("Slot 5", "6")
   toss_on_a_guess(tab)
   expect is_in_window(tab, ".field", 390)
@@ -141,9 +140,7 @@ test "the toss can be seen on a phone that's held sideways" {
 test "in any window, the whole field shows while a toss plays, and the verdict once it's over" {
   set_time_limit(240s)
   (width, height) = each((568, 260), (640, 400), (1280, 480), (320, 480), (1280, 800))
-  tab = open_tab("/")
-  tab.resize(width, height)
-  tab.set_frame_rate(4)
+  tab = open_page(window: (width, height))
   tab.type("Slot 5", "6")
   toss_on_a_guess(tab)
   expect is_in_window(tab, ".field", height) and tab.is_focused(css(".result"))

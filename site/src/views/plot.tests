@@ -1,5 +1,5 @@
 import test_tabs { BrowserTab, css, open_tab }
-import ../helpers { attribute, load, number, open_window, time_from }
+import ../helpers { attribute, load, number, open_page, time_from }
 
 with test_tabs
 
@@ -73,9 +73,7 @@ test "the close-up centers on the log, and keeps a distant twin at its edge" {
 
 test "the labels keep off the ring and off each other, on a laptop and on a phone" {
   set_time_limit(240s)
-  tab = open_tab("/")
-  tab.set_reduced_motion(true)
-  tab.resize(each(1360, 390, 320), 800)
+  tab = open_page(window: (each(1360, 390, 320), 800), reduced_motion: true)
   tab.click("Champion")
   for letter in ["A", "D"] { tab.click("Hang from peg {letter}") }
   for (slot, pounds) in [(1, 7), (5, 2), (9, 5)] { tab.type("Slot {slot}", "{pounds}") }
@@ -116,7 +114,7 @@ fn expect_names_on_the_plot(tab: BrowserTab) {
 test "on a phone, the close-up shows all of a distant twin's label" {
   set_time_limit(120s)
   address = each("/", "/#11e44a769ba")
-  tab = open_window(390, 844, address, has_touch: true)
+  tab = open_page(address, window: (390, 844), has_touch: true)
   if address == "/" { tab.click("Open") }
   for letter in ["A", "C"] { time_from(tab, letter) }
   tab.tap("Close up")
@@ -129,7 +127,7 @@ test "on a phone, the close-up shows all of a distant twin's label" {
 
 test "the names are drawn on the plot whichever way the twin is from the log" {
   set_time_limit(120s)
-  tab = open_window(each(320, 1100), 700, "/")
+  tab = open_page(window: (each(320, 1100), 700))
   tab.click("Champion")
   for letter in ["A", "C"] { time_from(tab, letter) }
   tab.click("Take down")

@@ -1,5 +1,5 @@
-import test_tabs { BrowserTab, css, open_blank_tab, open_tab, role, wait }
-import ../helpers { drill, load, open_timed }
+import test_tabs { BrowserTab, css, open_tab, role, wait }
+import ../helpers { drill, load, open_page, open_timed }
 
 with test_tabs
 
@@ -88,10 +88,7 @@ test "the link can be copied by keyboard alone" {
 
 test "the link can be copied on a small phone" {
   set_time_limit(120s)
-  tab = open_blank_tab()
-  tab.add_touch_screen()
-  tab.resize(320, 568)
-  tab.visit("/")
+  tab = open_page(window: (320, 568), has_touch: true)
   load(tab, [(6, 9)])
   tab.tap("Send to a friend")
   box = tab.bounding_box(css("dialog"))
