@@ -1,8 +1,8 @@
 // A double click or a double tap on a button does just what a single one does.
 import test_tabs { BrowserTab, css, wait }
 import ./helpers {
-  Place, findings, ingot, load, middle, open_page, point_to, time_from, toss_on_a_guess, touch,
-  twin,
+  Place, findings, ingot, load, middle, one_plug_link, open_page, point_to, stored_save,
+  three_plug_link, time_from, toss_on_a_guess, touch, twin,
 }
 
 with test_tabs
@@ -38,7 +38,7 @@ test "a double click on the way back from a friend's toss leaves the player's ow
   set_time_limit(120s)
   tab = open_page(window: (1024, 768))
   load(tab, [(5, 7)])
-  tab.visit("/#11e44a769ba")
+  tab.visit(three_plug_link)
   load(tab, [(1, 5), (2, 6), (6, 7)])
   toss_on_a_guess(tab)
   double_press(tab, each(Pointer.all), "Back to my logs")
@@ -79,7 +79,7 @@ test "a double tap on either of the drill's answers leaves the twin alone, and a
 
 // All that a press could change.
 fn state(tab: BrowserTab) -> (Text, Text?, Bool) {
-  (tab.screen(), tab.stored(:local, "loaded-caber"), tab.count(css(".slot :focus")) > 0)
+  (tab.screen(), stored_save(tab), tab.count(css(".slot :focus")) > 0)
 }
 
 fn expect_second_half_does_nothing(tab: BrowserTab, pointer: Pointer, place: Place) {
@@ -103,7 +103,7 @@ test "on every button that opens or closes a dialog or changes the screen, a dou
 
   tab = open_page(window: (width, height), has_touch: pointer is :finger)
   load(tab, [(5, 7)])
-  tab.visit("/#7051ea41056")
+  tab.visit(one_plug_link)
   load(tab, [(4, 9)])
   time_from(tab, "A")
   tab.click("Take down")

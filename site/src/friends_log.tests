@@ -1,15 +1,12 @@
 // Playing a log that a friend has sent.
 import test_tabs { BrowserTab, css, open_tab, role, wait }
 import ./helpers {
-  drill, findings, load, log_times, open_page, open_timed, save_text, time_from, toss_on_a_guess,
+  at_log, cut_short_link, drill, findings, load, log_times, one_plug_link, open_page, open_timed,
+  save_text, stored_save, three_plug_link, time_from, toss_on_a_guess, two_plug_link, unread_text,
 }
 import ./season { Progress }
 
 with test_tabs
-
-const one_plug = "/#7051ea41056"     // This hides 9 lb in slot 6.
-const two_plugs = "/#082e0795fd5"    // This hides 4 lb in slot 1 and 8 lb in slot 5.
-const three_plugs = "/#11e44a769ba"  // This hides 5, 6 and 7 lb in slots 1, 2 and 6.
 
 fn clue(tab: BrowserTab) -> Text { tab.texts(css(".clue")).join("") }
 
@@ -18,7 +15,7 @@ fn is_untouched(tab: BrowserTab) -> Bool {
 }
 
 test "a link to one plug keeps its weight secret, and can be won without saving anything" {
-  tab = open_page(one_plug)
+  tab = open_page(one_plug_link)
   expect clue(tab)
     == "A friend has doctored this log. It hides 1 plug of lead, weighing from 1 to 9 lb."
   expect is_untouched(tab)
@@ -36,7 +33,7 @@ test "a link to one plug keeps its weight secret, and can be won without saving 
 
 test "a friend's log has the pegs, the ring, the advice, drilling and the hint" {
   set_time_limit(120s)
-  tab = open_page(three_plugs)
+  tab = open_page(three_plug_link)
   expect clue(tab)
     == "A friend has doctored this log. It hides 3 plugs of lead, weighing 18 lb in all."
   tab.click("Hang from peg A")
@@ -62,7 +59,7 @@ test "a friend's log has the pegs, the ring, the advice, drilling and the hint" 
 }
 
 test "a friend's log can be lost, and a reload starts it over" {
-  tab = open_page(two_plugs)
+  tab = open_page(two_plug_link)
   time_from(tab, "A")
   expect log_times(tab) == ["A", "10.631 s"]
   expect tab.is_visible("3 of the 252 allowed loadings fit the log's times. Try another peg.")
@@ -87,7 +84,8 @@ fn words_about_points(tab: BrowserTab) -> List<Text> {
 
 test "a friend's log never shows a worth, a price, points or a score" {
   set_time_limit(120s)
-  tab = open_page(three_plugs, save: save_text(:novice, Progress { results: [true], earned: [9] }))
+  progress = Progress { results: [true], earned: [9], order: :old_order }
+  tab = open_page(three_plug_link, save: save_text(:novice, progress))
   last_plug = each((6, 7), (7, 7))
   always(
     () => words_about_points(tab).is_empty(),
@@ -112,8 +110,8 @@ test "winning a friend's log changes nothing in the player's own game, in any ta
   drill(other, 9)
   other.click("Take down")
   wait(2s)
-  (save, screen) = (other.stored(:local, "loaded-caber"), other.screen())
-  tab = open_page(three_plugs)
+  (save, screen) = (stored_save(other), other.screen())
+  tab = open_page(three_plug_link)
   time_from(tab, "C")
   drill(tab, 1)
   load(tab, [(2, 6), (6, 7)])
@@ -126,13 +124,13 @@ test "winning a friend's log changes nothing in the player's own game, in any ta
     expect tab.texts(css("[aria-selected=true]")) == ["Champion"]
     expect tab.texts(css(".standing > *")) == ["Worth 8 points"] and clue(tab).starts_with("Log 1 ")
     expect tab.texts(css(".peg-chip")) == ["A"] and findings(tab) == ["Slot 9: 6 lb"]
-    expect tab.stored(:local, "loaded-caber") == save and other.screen() == screen
+    expect stored_save(tab) == save and other.screen() == screen
     tab.reload()
   }
 }
 
 test "the way back is offered during a timing and during the toss, and keeps the keyboard's place" {
-  tab = open_page(one_plug)
+  tab = open_page(one_plug_link)
   tab.click("Hang from peg A")
   if each(false, true) {
     load(tab, [(1, 1)])
@@ -150,7 +148,7 @@ test "going back to a log that was tossed shows its result, which hasn't been sc
   tab = open_tab("/")
   load(tab, [(5, 7)])
   toss_on_a_guess(tab)
-  tab.visit(two_plugs)
+  tab.visit(two_plug_link)
   expect is_untouched(tab)
   tab.click("Back to my logs")
   expect tab.is_focused(css(".result"))
@@ -160,7 +158,7 @@ test "going back to a log that was tossed shows its result, which hasn't been sc
 }
 
 test "choosing any level leaves a friend's log for good, even the level that was in play" {
-  tab = open_page(two_plugs)
+  tab = open_page(two_plug_link)
   load(tab, [(1, 4)])
   expect tab.count(css("[aria-selected=true]")) == 0
   level = each("Novice", "Champion")
@@ -173,9 +171,9 @@ test "choosing any level leaves a friend's log for good, even the level that was
 }
 
 test "what's done on one friend's log is gone on another, and on coming back to it" {
-  tab = open_page(two_plugs)
+  tab = open_page(two_plug_link)
   time_from(tab, "A")
-  tab.visit(one_plug)
+  tab.visit(one_plug_link)
   expect is_untouched(tab) and clue(tab).contains("1 plug")
   load(tab, [(1, 4)])
   tab.click("Back to my logs")
@@ -184,7 +182,7 @@ test "what's done on one friend's log is gone on another, and on coming back to 
 }
 
 test "a question that was left open goes with the friend's log, and doesn't toss the player's own" {
-  tab = open_page(one_plug)
+  tab = open_page(one_plug_link)
   tab.click("Back to my logs")
   load(tab, [(4, 9)])
   tab.back()
@@ -197,7 +195,7 @@ test "a question that was left open goes with the friend's log, and doesn't toss
 }
 
 test "tabs that play the same link, and the player's own game, at once don't disturb each other" {
-  (one, other, own) = (open_page(one_plug), open_page(one_plug), open_page())
+  (one, other, own) = (open_page(one_plug_link), open_page(one_plug_link), open_page())
   one.click("Hang from peg A")
   other.click("Hang from peg D")
   load(one, [(4, 9)])
@@ -212,12 +210,12 @@ test "tabs that play the same link, and the player's own game, at once don't dis
 }
 
 test "a save that can't be read is left alone by a friend's log, and mentioned on going back" {
-  tab = open_page(one_plug, save: "oops")
+  tab = open_page(one_plug_link, save: "oops")
   expect tab.count(role(:alert)) == 0
   load(tab, [(4, 9)])
   tab.click("Back to my logs")
   expect tab.texts(role(:alert)) == ["Your saved game couldn't be read, so this is a new one."]
-  expect tab.stored(:local, "loaded-caber") == "oops"
+  expect stored_save(tab) == "oops"
 }
 
 const refusal = "That link isn't a log that can be played."
@@ -225,18 +223,18 @@ const refusal = "That link isn't a log that can be played."
 test "a link that can't be played opens the player's own game, and says so until their next move" {
   set_time_limit(120s)
   own = open_timed("Amateur", ["D"])
-  save = own.stored(:local, "loaded-caber")
+  save = stored_save(own)
 
   // After those that are cut short come one with a slip, one with four plugs, and an unfair one.
   tab = open_page(
-    each("/#11e44a769b", "/#1", "/#11e44a769bb", "/#19a987374c6", "/#61d5393b0dc", "/#%E0%A4%A")
+    each(cut_short_link, "/#1", "/#11e44a769bb", "/#19a987374c6", "/#61d5393b0dc", "/#%E0%A4%A")
   )
   expect tab.texts(role(:alert)) == [refusal] and tab.texts(css(".peg-chip")) == ["D"]
   expect clue(tab) == "Log 1 has been doctored. It hides 2 plugs of lead, weighing 9 lb in all."
   tab.click("How to play")
   tab.click("Got it")
   wait(60s)
-  expect tab.is_visible(refusal) and tab.stored(:local, "loaded-caber") == save
+  expect tab.is_visible(refusal) and stored_save(tab) == save
   tab.click("Hang from peg A")
   expect not tab.is_visible(refusal)
   wait(6s)
@@ -250,7 +248,7 @@ test "a bad link is mentioned over a log that has been tossed, and an ordinary v
   expect not tab.is_visible(refusal)
   load(tab, [(5, 7)])
   toss_on_a_guess(tab)
-  tab.visit("/#11e44a769b")
+  tab.visit(cut_short_link)
   tab.click("Skip to the result")
   expect tab.texts(role(:alert)) == [refusal]
   tab.click("Next log")
@@ -259,7 +257,7 @@ test "a bad link is mentioned over a log that has been tossed, and an ordinary v
 
 test "the move that clears a bad link's message leaves the focus and the page where they are" {
   set_time_limit(120s)
-  tab = open_page("/#11e44a769b", window: (390, 600))
+  tab = open_page(cut_short_link, window: (390, 600))
   tab.press_in("Slot 3", "up")
   tab.press("up")
   expect not tab.is_visible(refusal) and tab.value("Slot 3") == "2"
@@ -271,17 +269,21 @@ const apology = "Your saved game couldn't be read, so this is a new one."
 test "choosing a level from a friend's log says that the save couldn't be read, until the next move" {
   set_time_limit(120s)
   level = each("Amateur", "Novice")
-  tab = open_page(three_plugs, save: "oops", window: (1280, 800))
+  tab = open_page(three_plug_link, save: "oops", window: (1280, 800))
   tab.click(level)
   expect tab.texts(css("[aria-selected=true]")) == [level] and clue(tab).starts_with("Log 1 ")
   expect tab.texts(role(:alert)) == [apology]
-  expect tab.stored(:local, "loaded-caber.unread") == "oops"
+  expect unread_text(tab) == "oops"
   tab.click("Hang from peg A")
   expect tab.count(role(:alert)) == 0
 }
 
 test "choosing a level from a friend's log brings no message with no save, or a readable one" {
-  tab = open_page(three_plugs, save: each(none, save_text(:open, Progress {})), window: (1280, 800))
+  tab = open_page(
+    three_plug_link,
+    save: each(none, save_text(:open, at_log(1, :old_order))),
+    window: (1280, 800),
+  )
   tab.click(each("Amateur", "Novice"))
   expect clue(tab).starts_with("Log 1 ") and tab.count(role(:alert)) == 0
 }

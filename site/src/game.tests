@@ -1,5 +1,8 @@
 import test_tabs { BrowserTab, css, open_tab, role, wait }
-import ./helpers { log_times, open_page, save_text, time_from, toss_on_a_guess }
+import ./helpers {
+  log_times, open_page, save_text, stored_save, time_from, toss_on_a_guess, unread_text, write_save,
+}
+import ./loading { Loading }
 import ./season { Progress }
 
 with test_tabs
@@ -103,16 +106,16 @@ test "a timing that ends while the question is open doesn't cancel the toss" {
   expect tab.count(css(".field")) == 1
 }
 
-// Another tab writes this, and a tab that's frozen or in the back/forward cache doesn't hear it.
-fn miss_a_save(tab: BrowserTab, progress: Progress) {
-  text = save_text(:novice, Progress { ..progress, order: :new_order })
-  tab.store(:local, "loaded-caber", text, is_heard: false)
+// Another tab saves this for Novice, in the new order, and this tab doesn't hear of it.
+fn miss_a_save(tab: BrowserTab, twin: Loading, results: List<Bool> = [], is_tossed: Bool = false) {
+  missed = Progress { results, twin, is_tossed, order: :new_order }
+  write_save(tab, save_text(:novice, missed), is_heard: false)
 }
 
 test "a tab that missed a toss can't take it back" {
   tab = open_tab("/")
   tab.type("Slot 4", "9")
-  miss_a_save(tab, Progress { twin: [0, 0, 0, 9, 0, 0, 0, 0, 0], is_tossed: true })
+  miss_a_save(tab, [0, 0, 0, 9, 0, 0, 0, 0, 0], is_tossed: true)
   tab.click(each("Empty", "Plug slot 5"))
   tab.click("Skip to the result")
   expect tab.texts(css("figcaption")) == ["The log: 7 lb in slot 5", "Your twin: 9 lb in slot 4"]
@@ -121,7 +124,7 @@ test "a tab that missed a toss can't take it back" {
 test "a tab that missed a whole log can't play it again, or change its score" {
   tab = open_tab("/")
   tab.type("Slot 5", "7")
-  miss_a_save(tab, Progress { results: [false], twin: [0, 0, 0, 0, 7, 0, 0, 0, 0] })
+  miss_a_save(tab, [0, 0, 0, 0, 7, 0, 0, 0, 0], results: [false])
   toss_on_a_guess(tab)
   expect tab.has_text(css(".clue"), "Log 2 ") and tab.texts(css(".score")) == ["0 of 1 solved"]
 }
@@ -131,7 +134,7 @@ test "a tab that missed the next log's toss doesn't score it, or lose it" {
   tab.type("Slot 5", "7")
   toss_on_a_guess(tab)
   tab.click("Skip to the result")
-  miss_a_save(tab, Progress { results: [true], twin: [1, 0, 0, 0, 0, 0, 0, 0, 0], is_tossed: true })
+  miss_a_save(tab, [1, 0, 0, 0, 0, 0, 0, 0, 0], results: [true], is_tossed: true)
   tab.click("Next log")
   tab.click("Skip to the result")
   tab.click("Next log")
@@ -141,7 +144,7 @@ test "a tab that missed the next log's toss doesn't score it, or lose it" {
 test "a tab that missed a change to the twin doesn't toss one that its player hasn't seen" {
   tab = open_tab("/")
   tab.type("Slot 4", "9")
-  miss_a_save(tab, Progress { twin: [0, 0, 0, 2, 0, 0, 0, 0, 0] })
+  miss_a_save(tab, [0, 0, 0, 2, 0, 0, 0, 0, 0])
   toss_on_a_guess(tab)
   expect tab.count(css(".field")) == 0 and tab.value("Slot 4") == "2"
 }
@@ -149,9 +152,9 @@ test "a tab that missed a change to the twin doesn't toss one that its player ha
 test "a tab that missed a change of level still shows the toss that its player made" {
   tab = open_tab("/")
   tab.type("Slot 4", "9")
-  text = tab.stored(:local, "loaded-caber") else panic("a move is saved")
+  text = stored_save(tab) else panic("a move is saved")
   elsewhere = text.replace(`"level":"novice"`, `"level":"open"`)
-  tab.store(:local, "loaded-caber", elsewhere, is_heard: false)
+  write_save(tab, elsewhere, is_heard: false)
   toss_on_a_guess(tab)
   expect tab.count(css(".field")) == 1
   tab.click("Skip to the result")
@@ -170,7 +173,7 @@ test "a save with a lawful twin is read, and written back in the same shape" {
   tab = open_page(save: save_with_twin("9,0,0,0,0,0,0,0,0"))
   expect tab.has_text(css(".clue"), "Log 2 ") and tab.count(css(".poured")) == 9
   tab.type("Slot 9", "1")
-  expect tab.stored(:local, "loaded-caber") == save_with_twin("9,0,0,0,0,0,0,0,1")
+  expect stored_save(tab) == save_with_twin("9,0,0,0,0,0,0,0,1")
 }
 
 test "a save that can't be read gives a new game" {
@@ -202,7 +205,7 @@ test "the page says that a save can't be read until the next move, and keeps its
   tab.click(each("Plug slot 1", "Hang from peg A", "Open"))
   expect not tab.is_visible(apology)
   tab.reload()
-  expect not tab.is_visible(apology) and tab.stored(:local, "loaded-caber.unread") == "oops"
+  expect not tab.is_visible(apology) and unread_text(tab) == "oops"
 }
 
 test "a move ends the message even if it can't be saved" {
@@ -213,19 +216,19 @@ test "a move ends the message even if it can't be saved" {
     expect tab.texts(css(".page > .alert")) == [] and tab.count(css(".poured")) == number
   }
 
-  expect tab.stored(:local, "loaded-caber") == "oops"
+  expect stored_save(tab) == "oops"
 }
 
 test "if the save is spoiled while the page is open, the game goes on and isn't called new" {
   tab = open_tab("/")
   tab.type("Slot 1", "1")
-  tab.store(:local, "loaded-caber", "oops")
+  write_save(tab, "oops")
   expect tab.texts(role(:alert))
     == ["Your save has become unreadable, so the game that was open takes its place."]
   tab.type("Slot 2", "2")
   expect tab.count(role(:alert)) == 0
   tab.reload()
-  expect tab.count(css(".poured")) == 3 and tab.stored(:local, "loaded-caber.unread") == "oops"
+  expect tab.count(css(".poured")) == 3 and unread_text(tab) == "oops"
 }
 
 test "a first visit and a readable save get no such message" {

@@ -7,8 +7,40 @@ import json
 import test_tabs { BoundingBox, BrowserTab, css, open_blank_tab, wait }
 import ./clue { Clue }
 import ./loading { Loading }
-import ./puzzle { Level }
+import ./puzzle { Level, Order }
 import ./season { Progress }
+
+pub const one_plug_link = "/#7051ea41056"    // This hides 9 lb in slot 6.
+pub const two_plug_link = "/#082e0795fd5"    // This hides 4 lb in slot 1 and 8 lb in slot 5.
+pub const three_plug_link = "/#11e44a769ba"  // This hides 5, 6 and 7 lb in slots 1, 2 and 6.
+pub const cut_short_link = "/#11e44a769b"
+
+// This isn't taken from the page's code, since a change to it there would lose everyone's save.
+const save_key = "loaded-caber"
+
+pub fn stored_save(tab: BrowserTab) -> Text? { tab.stored(:local, save_key) }
+
+// Where the page keeps the text of a save that it couldn't read.
+pub fn unread_text(tab: BrowserTab) -> Text? { tab.stored(:local, "{save_key}.unread") }
+
+// Writes the save as another tab would. A tab that's frozen or in the back/forward cache doesn't
+// hear of that.
+pub fn write_save(tab: BrowserTab, text: Str?, is_heard: Bool = true) {
+  tab.store(:local, save_key, text, is_heard: is_heard)
+}
+
+// A level's log of some number, untouched, after all the earlier ones were lost. Tests start from
+// this, since a bare `Progress` is in the old order without saying so.
+pub fn at_log(number: Int, order: Order) -> Progress {
+  Progress { results: List.filled(number - 1, false), order }
+}
+
+// What the page saves when one level has been played, and is showing.
+pub fn save_text(level: Level, progress: Progress) -> Text {
+  `{"level":"LEVEL","levels":[["LEVEL",PROGRESS]]}`
+    .replace("LEVEL", level.name)
+    .replace("PROGRESS", json.encode(progress))
+}
 
 // Opens a tab that's set up before the page loads. `test_tabs.open_tab` does for one that needs
 // nothing. Waits are quicker at four frames a second, so a test that watches motion has to ask for
@@ -23,7 +55,7 @@ pub fn open_page(
   browser: Str = "tab",
 ) -> BrowserTab {
   tab = open_blank_tab(browser: browser)
-  if save is not none { tab.store(:local, "loaded-caber", save) }
+  if save is not none { write_save(tab, save) }
   if has_touch { tab.add_touch_screen() }
   if window is some((width, height)) { tab.resize(width, height) }
   if reduced_motion { tab.set_reduced_motion(true) }
@@ -40,9 +72,9 @@ pub fn open_timed(level: Str, letters: [Str]) -> BrowserTab {
   tab
 }
 
-// Opens a log of the old order that has just been tossed.
-pub fn watch_toss(level: Level, log_number: Int, twin: Loading) -> BrowserTab {
-  progress = Progress { results: List.filled(log_number - 1, false), twin, is_tossed: true }
+// Opens a log that has just been tossed.
+pub fn watch_toss(level: Level, log_number: Int, order: Order, twin: Loading) -> BrowserTab {
+  progress = Progress { ..at_log(log_number, order), twin, is_tossed: true }
   open_page(save: save_text(level, progress), every_frame: true)
 }
 
@@ -90,13 +122,6 @@ pub fn numbers(tab: BrowserTab, selector: Str, name: Str) -> List<F64> {
 pub fn toss_on_a_guess(tab: BrowserTab) {
   tab.click("Toss the caber")
   tab.click("Toss anyway")
-}
-
-// What the page saves when one level has been played, and is showing.
-pub fn save_text(level: Level, progress: Progress) -> Text {
-  `{"level":"LEVEL","levels":[["LEVEL",PROGRESS]]}`
-    .replace("LEVEL", level.name)
-    .replace("PROGRESS", json.encode(progress))
 }
 
 // The clue with the most lead in each level, and the two with the most that a friend can send.

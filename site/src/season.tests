@@ -2,7 +2,9 @@ import ./loading { Pounds, Slot }
 
 type Step = pour(Slot, Pounds) | time(Peg) | drill(Slot) | ask | toss
 
+// Log 1 is the same in both orders.
 const dealt = puzzle.deal(:novice, 1, :new_order)
+const untouched = Progress { order: :old_order }
 
 test "a round that's saved after any moves is resumed just as it was" (moves: List<Step>) {
   var round = Round(dealt)
@@ -15,18 +17,18 @@ test "a round that's saved after any moves is resumed just as it was" (moves: Li
       :toss => round.toss()
     }
 
-    saved = json.decode<Progress>(json.encode(Progress {}.keeping(round)))
+    saved = json.decode<Progress>(json.encode(untouched.keeping(round)))
     expect saved.resume(dealt) == round
   }
 }
 
 test "a save that claims an impossible toss is resumed before the toss" {
-  round = Progress { timed: [:a, :a], is_tossed: true }.resume(dealt)
+  round = Progress { ..untouched, timed: [:a, :a], is_tossed: true }.resume(dealt)
   expect not round.is_tossed and round.timed == [Peg.a]
 }
 
 test "a log that hasn't been tossed can't be left behind" {
-  progress = Progress { results: [false], twin: dealt.hidden }
+  progress = Progress { results: [false], twin: dealt.hidden, order: :old_order }
   expect progress.after(:next_log, dealt) == progress
   tossed = Progress { ..progress, is_tossed: true }
   expect tossed.after(:next_log, dealt)
@@ -41,12 +43,13 @@ test "a move on a log of one order doesn't touch the same number's log in the ot
 }
 
 test "a log can't be drilled until it has been timed" {
-  expect Progress {}.after(:drill(4), dealt) == Progress {}
-  expect Progress { timed: [:a] }.after(:drill(4), dealt).drilled == [4]
+  expect untouched.after(:drill(4), dealt) == untouched
+  expect Progress { ..untouched, timed: [:a] }.after(:drill(4), dealt).drilled == [4]
 }
 
 test "an edited save can't make a drilling or a hint lie" {
-  round = Progress { timed: [:a], drilled: [4, 4], is_hinted: true, hint: 0 }.resume(dealt)
+  round =
+    Progress { ..untouched, timed: [:a], drilled: [4, 4], is_hinted: true, hint: 0 }.resume(dealt)
   expect round.drilled == [4] and round.twin[4] == 7 and round.hint == 4
 }
 

@@ -1,8 +1,7 @@
 // No claim says what a view draws, so these play two logs side by side, and compare the pages.
 import test_tabs { BrowserTab, css, wait }
-import ./helpers { drill, open_page, save_text }
+import ./helpers { at_log, drill, open_page, save_text }
 import ./puzzle { Level }
-import ./season { Progress }
 
 with test_tabs
 
@@ -52,8 +51,7 @@ test "two logs with the same clue, times, drillings and hint look alike until an
   pair = each(lookalikes)
   (first, second) = pair.numbers
   [one, other] = [first, second].map(number => {
-    progress = Progress { results: List.filled(number - 1, false) }
-    open_page(save: save_text(pair.level, progress), browser: "log {number}")
+    open_page(save: save_text(pair.level, at_log(number, :old_order)), browser: "log {number}")
   }) else panic("a pair has two logs")
 
   expect words(one, first) == words(other, second)

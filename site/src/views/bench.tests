@@ -1,9 +1,9 @@
 // The slots keep their place, so that a press pours up to the ingot that it was aimed at.
 import test_tabs { BoundingBox, BrowserTab, css, wait }
 import ../helpers {
-  Place, drill, ingot, load, open_page, point_to, save_text, time_from, touch, twin,
+  Place, at_log, cut_short_link, drill, ingot, load, open_page, point_to, save_text,
+  three_plug_link, time_from, touch, twin,
 }
-import ../season { Progress }
 
 with test_tabs
 
@@ -39,8 +39,8 @@ test "an ingot that's held while the stopwatch stops pours its own weight" {
 test "the press that clears a message pours its own weight" {
   set_time_limit(120s)
   cases: List<(Int, Int, Text, Text?, Int, Int)> = [
-    (1366, 768, "/#11e44a769b", none, 5, 4),
-    (1360, 850, "/#11e44a769b", none, 3, 7),
+    (1366, 768, cut_short_link, none, 5, 4),
+    (1360, 850, cut_short_link, none, 3, 7),
     (1024, 768, "/", "oops", 5, 4),
   ]
 
@@ -108,9 +108,9 @@ const steps: List<Step> = [
 test "in any window, nothing that's done on a log moves its slots or shortens the page" {
   set_time_limit(300s)
   starts: List<(Text, Text?, Size)> = [
-    ("/", save_text(:champion, Progress { order: :new_order }), steps.size),
-    ("/#11e44a769b", "oops", 3),
-    ("/#11e44a769ba", none, 5),
+    ("/", save_text(:champion, at_log(1, :new_order)), steps.size),
+    (cut_short_link, "oops", 3),
+    (three_plug_link, none, 5),
   ]
 
   (address, save, step_count) = each(starts)
@@ -141,7 +141,7 @@ test "in any window, nothing that's done on a log moves its slots or shortens th
 test "the slots keep their place in a window that's scrolled to the foot of the page" {
   set_time_limit(120s)
   (width, height) = each((320, 800), (390, 844), (1024, 768), (1100, 600), (1366, 768))
-  tab = open_page("/#11e44a769b", window: (width, height))
+  tab = open_page(cut_short_link, window: (width, height))
   for peg in ["A", "C"] {
     tab.click("Hang from peg {peg}")
     tab.scroll_by(css("html"), 0.0, 3000.0)

@@ -1,5 +1,8 @@
 import test_tabs { BrowserTab, css, open_tab, wait }
-import ../helpers { attribute, drill, findings, log_times, open_page, open_timed, toss_on_a_guess }
+import ../helpers {
+  attribute, drill, findings, log_times, open_page, open_timed, stored_save, toss_on_a_guess,
+  write_save,
+}
 
 with test_tabs
 
@@ -168,7 +171,7 @@ test "a tab that missed a drilling can't undo it, repeat it, or toss a twin that
   }
 
   drill(first, 9)
-  second.store(:local, "loaded-caber", first.stored(:local, "loaded-caber"), is_heard: false)
+  write_save(second, stored_save(first), is_heard: false)
   match each("pour", "drill", "toss") {
     "pour" => second.type("Slot 9", "2")
     "drill" => drill(second, 9)
@@ -177,5 +180,5 @@ test "a tab that missed a drilling can't undo it, repeat it, or toss a twin that
 
   expect findings(second) == ["Slot 9: 6 lb"] and second.value("Slot 9") == "6"
   expect second.is_visible("Worth 8 points")
-  expect second.stored(:local, "loaded-caber") == first.stored(:local, "loaded-caber")
+  expect stored_save(second) == stored_save(first)
 }

@@ -7,7 +7,7 @@ import ../loading { Loading }
 with test_tabs
 
 test "a twin that's far too light stays in the picture at the top of its flight" {
-  tab = watch_toss(:open, 16, [0, 0, 0, 0, 0, 0, 0, 1, 1])
+  tab = watch_toss(:open, 16, :old_order, [0, 0, 0, 0, 0, 0, 0, 1, 1])
   top = numbers(tab, ".field", "viewBox")[1]
   lane_y = numbers(tab, ".lane.twin", "transform")[1]
   for _ in 0..80 {
@@ -19,7 +19,7 @@ test "a twin that's far too light stays in the picture at the top of its flight"
 // The most lead needs the hardest heave and the softest, which send a twin the furthest astray.
 test "every twin that a clue allows flies and falls within the picture" {
   set_time_limit(240s)
-  tab = watch_toss(:novice, 1, [1, 0, 0, 0, 0, 0, 0, 0, 0])
+  tab = watch_toss(:novice, 1, :old_order, [1, 0, 0, 0, 0, 0, 0, 0, 0])
   [left, top, width, _] = numbers(tab, ".field", "viewBox") else panic("a viewBox has four numbers")
   [lane_x, lane_y] = numbers(tab, ".lane.twin", "transform") else panic("a lane is only moved")
   twins = each(heaviest_clues()).loadings().map(caber.body_of)
@@ -112,7 +112,7 @@ test "the label is readable, and inside the picture, in a window of any shape" {
     (92, [0, 0, 0, 0, 0, 0, 0, 9, 1]),
   ]
   (log_number, twin) = each(tosses)
-  tab = watch_toss(:open, log_number, twin)
+  tab = watch_toss(:open, log_number, :old_order, twin)
   tab.click("Skip to the result")
   for (width, height) in [(320, 480), (390, 800), (568, 260), (740, 480), (1280, 800)] {
     tab.resize(width, height)

@@ -91,7 +91,7 @@ test "a wrong answer is shown beside the truth, with the peg that gives it away"
 // The two-foot rule is proved of one heave, and this log keeps it by a tenth of an inch.
 test "the page plays the very toss that the dealer checked" {
   set_time_limit(120s)
-  tab = watch_toss(:open, 92, [0, 0, 0, 0, 0, 0, 0, 9, 1])
+  tab = watch_toss(:open, 92, :old_order, [0, 0, 0, 0, 0, 0, 0, 9, 1])
 
   // They're furthest apart as they fall, at the very end.
   wait(6s)
@@ -106,7 +106,7 @@ test "the page plays the very toss that the dealer checked" {
 }
 
 test "a twin that lands on its tip is said to have spun too far" {
-  tab = watch_toss(:open, 16, [0, 0, 0, 0, 0, 0, 0, 1, 1])
+  tab = watch_toss(:open, 16, :old_order, [0, 0, 0, 0, 0, 0, 0, 1, 1])
   tab.click("Skip to the result")
   expect tab.has_text(css(".summary"), "your twin spun too far and landed on its tip.")
 }

@@ -1,5 +1,5 @@
 import test_tabs { BrowserTab, css, open_tab }
-import ../helpers { attribute, load, number, open_page, time_from }
+import ../helpers { attribute, load, number, open_page, three_plug_link, time_from }
 
 with test_tabs
 
@@ -113,7 +113,7 @@ fn expect_names_on_the_plot(tab: BrowserTab) {
 
 test "on a phone, the close-up shows all of a distant twin's label" {
   set_time_limit(120s)
-  address = each("/", "/#11e44a769ba")
+  address = each("/", three_plug_link)
   tab = open_page(address, window: (390, 844), has_touch: true)
   if address == "/" { tab.click("Open") }
   for letter in ["A", "C"] { time_from(tab, letter) }

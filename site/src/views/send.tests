@@ -1,5 +1,7 @@
 import test_tabs { BrowserTab, css, open_tab, role, wait }
-import ../helpers { drill, load, open_page, open_timed }
+import ../helpers {
+  drill, load, one_plug_link, open_page, open_timed, stored_save, three_plug_link, two_plug_link,
+}
 
 with test_tabs
 
@@ -14,18 +16,18 @@ fn send(tab: BrowserTab) -> Text {
 // friends_log.tests plays these links.
 test "a twin is sent whatever the sender's clue is, and that changes nothing in their game" {
   sent: List<(Text, List<(Int, Int)>, Text, Text)> = [
-    ("Champion", [(6, 9)], "/#7051ea41056", "1 plug of lead, weighing from 1 to 9 lb"),
-    ("Open", [(1, 4), (5, 8)], "/#082e0795fd5", "2 plugs of lead, weighing 12 lb in all"),
-    ("Novice", [(1, 5), (2, 6), (6, 7)], "/#11e44a769ba", "3 plugs of lead, weighing 18 lb in all"),
+    ("Champion", [(6, 9)], one_plug_link, "1 plug of lead, weighing from 1 to 9 lb"),
+    ("Open", [(1, 4), (5, 8)], two_plug_link, "2 plugs of lead, weighing 12 lb in all"),
+    ("Novice", [(1, 5), (2, 6), (6, 7)], three_plug_link, "3 plugs of lead, weighing 18 lb in all"),
   ]
 
   (level, plugs, address, clue) = each(sent)
   tab = open_tab("/?from=somewhere")
   tab.click(level)
   load(tab, plugs)
-  (save, screen) = (tab.stored(:local, "loaded-caber"), tab.screen())
+  (save, screen) = (stored_save(tab), tab.screen())
   expect send(tab) == address
-  expect tab.stored(:local, "loaded-caber") == save and tab.screen() == screen
+  expect stored_save(tab) == save and tab.screen() == screen
   expect tab.is_visible("Worth 10 points")
   friend = open_tab(address, browser: "friend")
   expect friend.texts(css(".clue")) == ["A friend has doctored this log. It hides {clue}."]
@@ -56,7 +58,7 @@ test "a twin that can't be sent gets a reason, and no link" {
   tab.click("Plug slot 8")
   tab.click("Empty")
   load(tab, [(6, 9)])
-  expect send(tab) == "/#7051ea41056"
+  expect send(tab) == one_plug_link
 }
 
 test "a drilled plug is sent with the rest of the twin" {
@@ -68,9 +70,9 @@ test "a drilled plug is sent with the rest of the twin" {
 }
 
 test "a twin can be sent from a friend's log, and the link is the twin's and not that log's" {
-  tab = open_tab("/#11e44a769ba")
+  tab = open_tab(three_plug_link)
   load(tab, [(6, 9)])
-  expect send(tab) == "/#7051ea41056" and tab.address() == "/#11e44a769ba"
+  expect send(tab) == one_plug_link and tab.address() == three_plug_link
 }
 
 test "the link can be copied by keyboard alone" {
@@ -80,7 +82,7 @@ test "the link can be copied by keyboard alone" {
   tab.press("enter")
   expect tab.is_focused("Copy link") and tab.copied() is none
   tab.press("enter")
-  expect tab.copied() == "https://page.test/#7051ea41056"
+  expect tab.copied() == "https://page.test{one_plug_link}"
   expect tab.texts(css("dialog [role=status]")) == ["Copied."]
   tab.press("escape")
   expect tab.count(role(:dialog)) == 0 and tab.is_focused("Send to a friend")
@@ -98,5 +100,5 @@ test "the link can be copied on a small phone" {
     and box.y + box.height <= 568.0
   wait(1s)  // The button comes up under the finger, and ignores the second half of a double tap.
   tab.tap("Copy link")
-  expect tab.copied() == "https://page.test/#7051ea41056"
+  expect tab.copied() == "https://page.test{one_plug_link}"
 }
