@@ -6,15 +6,16 @@ with test_tabs
 // A link with another path. A test can't open "//", but the browser makes that of "/.//".
 fn at_path(path: Str, link: Str) -> Text { "/.{path}{link[1..]}" }
 
-fn clue(tab: BrowserTab) -> Text { tab.texts(css(".clue strong")).join("") }
+fn whose_log(tab: BrowserTab) -> Text { tab.texts(css(".clue strong")).join("") }
 
 test "with a doubled slash in the address, a friend's log can be left for good" {
   (way_out, level) = each(("Back to my logs", "Novice"), ("Open", "Open"))
   tab = open_tab(at_path("//", three_plug_link))
-  expect tab.address() == "/{three_plug_link}" and clue(tab) == "A friend has doctored this log."
+  expect tab.address() == "/{three_plug_link}"
+    and whose_log(tab) == "A friend has doctored this log."
   tab.click(way_out)
   for _ in ["before a reload", "after one"] {
-    expect clue(tab) == "Log 1 has been doctored." and tab.count(role(:alert)) == 0
+    expect whose_log(tab) == "Log 1 has been doctored." and tab.count(role(:alert)) == 0
     expect tab.texts(css("[aria-selected=true]")) == [level]
     tab.reload()
   }
@@ -44,9 +45,9 @@ test "at any path, the page makes a link that opens, and can leave one and come 
   tab.press("escape")
   wait(1s)
   tab.click("Back to my logs")
-  expect tab.address() == plain and clue(tab) == "Log 1 has been doctored."
+  expect tab.address() == plain and whose_log(tab) == "Log 1 has been doctored."
   tab.back()
-  expect clue(tab) == "A friend has doctored this log."
+  expect whose_log(tab) == "A friend has doctored this log."
   tab.visit(at_path(path, cut_short_link))
   load(tab, [(5, 4)])
   expect tab.address() == plain and twin(tab) == [(5, 4)]

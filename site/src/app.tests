@@ -1,5 +1,5 @@
 import test_tabs { BrowserTab, css, open_tab, wait }
-import ./helpers { attribute, open_page, time_from, toss_on_a_guess }
+import ./helpers { attribute, load, open_page, time_from, toss_on_a_guess }
 
 with test_tabs
 
@@ -16,7 +16,7 @@ test "each stopwatch stops at its own log's time" {
 test "the bench shows the lead that's poured, and counts it against the clue" {
   tab = open_tab("/")
   expect tab.texts(css(".tally")) == ["0 of 1 plug"]
-  tab.type("Slot 3", "6")
+  load(tab, [(3, 6)])
   expect tab.texts(css(".tally.success")) == ["1 of 1 plug"]
   tab.click("Plug slot 9")
   expect tab.texts(css(".tally.danger")) == ["2 plugs, needs 1"]
@@ -31,18 +31,18 @@ test "the bench shows the lead that's poured, and counts it against the clue" {
 test "with too much lead, the tally says how much is needed" {
   tab = open_tab("/")
   tab.click("Amateur")
-  tab.type("Slot 2", "8")
+  load(tab, [(2, 8)])
   expect tab.texts(css(".tally")) == ["1 of 2 plugs", "8 of 9 lb"]
-  tab.type("Slot 6", "4")
+  load(tab, [(6, 4)])
   expect tab.texts(css(".tally")) == ["2 of 2 plugs", "12 lb, needs 9"]
-  tab.type("Slot 6", "1")
+  load(tab, [(6, 1)])
   expect tab.texts(css(".tally")) == ["2 of 2 plugs", "9 of 9 lb"]
 }
 
 test "the rig shows the twin's plugs, and never the log's" {
   tab = open_tab("/")
   expect tab.count(css(".scene .plug")) == 0
-  tab.type("Slot 2", "3")
+  load(tab, [(2, 3)])
   expect tab.count(css(".scene .plug")) == 1
     and attribute(tab, ".scene > .twin .plug", "cx") == "42"
 }
@@ -52,7 +52,7 @@ test "a twin with the log's own plugs swings in step with it, and another doesn'
   tab.click("Hang from peg C")
   wait(20s)
   expect angle(tab, "original") != angle(tab, "twin")
-  tab.type("Slot 5", "7")
+  load(tab, [(5, 7)])
   wait(3s)
   expect angle(tab, "original") == angle(tab, "twin")
   expect tab.texts(css(".reading")) == ["10.254 s", "10.254 s"]
@@ -72,9 +72,9 @@ test "the notebook has a row for each timed peg, and follows the twin" {
     "D", "10.070 s", "10.482 s", "412 ms slow",
     "A", "10.698 s", "10.862 s", "164 ms slow",
   ]
-  tab.type("Slot 5", "8")
+  load(tab, [(5, 8)])
   expect tab.texts(css(".gap")) == ["52 ms fast", "21 ms fast"]
-  tab.type("Slot 5", "7")
+  load(tab, [(5, 7)])
   expect tab.texts(css(".gap")) == ["in step", "in step"]
 }
 
@@ -110,10 +110,10 @@ test "the advice says which way the log is from the twin" {
   steer = "Steer the twin into the ring, until its times are in step. The log's balance point is"
   expect tab.texts(css(".advice"))
     == ["{steer} 0.84 inches nearer the tip, and its spread is 2.89 inches narrower."]
-  tab.type("Slot 5", "9")
+  load(tab, [(5, 9)])
   expect tab.texts(css(".advice"))
     == ["{steer} 0.21 inches nearer the butt, and its spread is 0.75 inches wider."]
-  tab.type("Slot 5", "7")
+  load(tab, [(5, 7)])
   expect tab.has_text(css(".advice"), "Toss it!")
 }
 
@@ -135,7 +135,7 @@ test "with reduced motion, times and the toss come at once, and nothing swings" 
   before = angle(tab, "original")
   wait(300ms)
   expect angle(tab, "original") == before
-  tab.type("Slot 5", "7")
+  load(tab, [(5, 7)])
   tab.click("Toss the caber")
   expect tab.is_visible("They turned as one!")
 }
@@ -145,8 +145,7 @@ test "both screens fit a phone, a tablet and a laptop" {
   tab = open_page(window: (each(340, 768, 1100), 800), reduced_motion: true)
   tab.click("Amateur")
   tab.click("Hang from peg C")
-  tab.type("Slot 1", "8")
-  tab.type("Slot 2", "1")
+  load(tab, [(1, 8), (2, 1)])
   expect not tab.overflows_horizontally(css("html"))
   expect tab.bounding_box(css(".notebook table")).width <= tab.bounding_box(css(".notebook")).width
   toss_on_a_guess(tab)
@@ -173,12 +172,11 @@ test "the slots stay where they are when the tally of weight goes over" {
   set_time_limit(120s)
   tab = open_tab("/")
   tab.click("Champion")
-  tab.type("Slot 1", "5")
-  tab.type("Slot 2", "6")
+  load(tab, [(1, 5), (2, 6)])
   for width in [320, 430, 450, 480, 800, 1150, 1200] {
     tab.resize(width, 800)
-    tops = ["3", "4"].map(pounds => {
-      tab.type("Slot 6", pounds)
+    tops = [3, 4].map(pounds => {
+      load(tab, [(6, pounds)])
       tab.bounding_box(css(".slots")).y - tab.bounding_box(css(".bench")).y
     })
 

@@ -9,7 +9,7 @@ with test_tabs
 
 type Pointer = mouse | finger
 
-fn press(tab: BrowserTab, pointer: Pointer, place: Place) {
+fn press_with(tab: BrowserTab, pointer: Pointer, place: Place) {
   match pointer {
     :finger => touch(tab, place)
     :mouse => {
@@ -29,9 +29,9 @@ fn aim_at(tab: BrowserTab, button: Str) -> Place {
 
 fn double_press(tab: BrowserTab, pointer: Pointer, button: Str) {
   place = aim_at(tab, button)
-  press(tab, pointer, place)
+  press_with(tab, pointer, place)
   wait(150ms)
-  press(tab, pointer, place)
+  press_with(tab, pointer, place)
 }
 
 test "a double click on the way back from a friend's toss leaves the player's own twin alone" {
@@ -84,11 +84,11 @@ fn state(tab: BrowserTab) -> (Text, Text?, Bool) {
 
 fn expect_second_half_does_nothing(tab: BrowserTab, pointer: Pointer, place: Place) {
   before = state(tab)
-  press(tab, pointer, place)
+  press_with(tab, pointer, place)
   after_one = state(tab)
   expect after_one != before
   wait(250ms)
-  press(tab, pointer, Place { x: place.x + 3.0, y: place.y - 3.0 })
+  press_with(tab, pointer, Place { x: place.x + 3.0, y: place.y - 3.0 })
   expect state(tab) == after_one
 }
 
@@ -125,7 +125,7 @@ test "on every button that opens or closes a dialog or changes the screen, a dou
   }
 
   // A press outside a dialog closes it too.
-  press(tab, pointer, aim_at(tab, "Send to a friend"))
+  press_with(tab, pointer, aim_at(tab, "Send to a friend"))
   wait(1s)
   expect_second_half_does_nothing(tab, pointer, ingot(tab, 9, 1))
 }
@@ -137,13 +137,13 @@ test "a press counts once it's half a second later or 24 pixels away, and so doe
   tab.click("Send to a friend")
   tab.set_frame_rate(60)
   place = aim_at(tab, "Close")
-  press(tab, :mouse, place)
+  press_with(tab, :mouse, place)
   match each("later", "elsewhere", "key") {
     "later" => {
       wait(550ms)
-      press(tab, :mouse, place)
+      press_with(tab, :mouse, place)
     }
-    "elsewhere" => press(tab, :mouse, Place { ..place, x: place.x + 25.0 })
+    "elsewhere" => press_with(tab, :mouse, Place { ..place, x: place.x + 25.0 })
     else => tab.press_in("Slot 1", "up")
   }
 
@@ -155,22 +155,22 @@ test "quick presses on the pegs and on the bench all count" {
   pointer = each(Pointer.all)
   tab = open_page(window: (390, 1400), has_touch: pointer is :finger)
   for peg in ["B", "C"] {
-    press(tab, pointer, middle(tab.bounding_box("Hang from peg {peg}")))
+    press_with(tab, pointer, middle(tab.bounding_box("Hang from peg {peg}")))
   }
 
   expect tab.is_visible("Worth 9 points")
   hole = middle(tab.bounding_box("Plug slot 9"))
   for pounds in [1, 0, 1] {
-    press(tab, pointer, hole)
+    press_with(tab, pointer, hole)
     expect tab.value("Slot 9") == "{pounds}"
   }
 
   for pounds in [2, 3] {
-    press(tab, pointer, ingot(tab, 9, pounds))
+    press_with(tab, pointer, ingot(tab, 9, pounds))
     expect twin(tab) == [(9, pounds)]
   }
 
-  press(tab, pointer, middle(tab.bounding_box("Empty")))
-  press(tab, pointer, ingot(tab, 9, 9))
+  press_with(tab, pointer, middle(tab.bounding_box("Empty")))
+  press_with(tab, pointer, ingot(tab, 9, 9))
   expect twin(tab) == [(9, 9)]
 }

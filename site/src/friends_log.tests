@@ -1,14 +1,13 @@
 // Playing a log that a friend has sent.
 import test_tabs { BrowserTab, css, open_tab, role, wait }
 import ./helpers {
-  at_log, cut_short_link, drill, findings, load, log_times, one_plug_link, open_page, open_timed,
-  save_text, stored_save, three_plug_link, time_from, toss_on_a_guess, two_plug_link, unread_text,
+  at_log, clue, cut_short_link, drill, findings, load, log_times, one_plug_link, open_page,
+  open_timed, save_text, stored_save, three_plug_link, time_from, toss_on_a_guess, two_plug_link,
+  unread_text,
 }
 import ./season { Progress }
 
 with test_tabs
-
-fn clue(tab: BrowserTab) -> Text { tab.texts(css(".clue")).join("") }
 
 fn is_untouched(tab: BrowserTab) -> Bool {
   tab.count(css(".bench")) == 1 and tab.count(css(".poured, .peg-chip, .findings li, .hint")) == 0

@@ -1,6 +1,7 @@
 import test_tabs { BrowserTab, css, open_tab, role, wait }
 import ./helpers {
-  log_times, open_page, save_text, stored_save, time_from, toss_on_a_guess, unread_text, write_save,
+  load, log_times, open_page, save_text, stored_save, time_from, toss_on_a_guess, unread_text,
+  write_save,
 }
 import ./loading { Loading }
 import ./season { Progress }
@@ -10,7 +11,7 @@ with test_tabs
 test "a reload keeps the notebook and the twin" {
   tab = open_tab("/")
   time_from(tab, "B")
-  tab.type("Slot 4", "9")
+  load(tab, [(4, 9)])
   tab.reload()
   expect tab.texts(css(".notebook td")) == ["B", "9.819 s", "9.818 s", "1 ms fast"]
   expect tab.value("Slot 4") == "9"
@@ -18,7 +19,7 @@ test "a reload keeps the notebook and the twin" {
 
 test "a reload in the middle of a toss doesn't give another" {
   tab = open_tab("/")
-  tab.type("Slot 4", "9")
+  load(tab, [(4, 9)])
   toss_on_a_guess(tab)
   wait(2s)
   tab.reload()
@@ -32,20 +33,19 @@ test "a reload in the middle of a toss doesn't give another" {
 
 test "a win leads up a level, and each level keeps its own log and score" {
   tab = open_tab("/")
-  tab.type("Slot 5", "7")
+  load(tab, [(5, 7)])
   toss_on_a_guess(tab)
   tab.click("Skip to the result")
   tab.click("Move up to Amateur")
   expect tab.texts(css(".brief p"))
     == ["Log 1 has been doctored. It hides 2 plugs of lead, weighing 9 lb in all."]
-  tab.type("Slot 6", "5")
-  tab.type("Slot 7", "3")
+  load(tab, [(6, 5), (7, 3)])
   expect tab.texts(css(".tally")) == ["2 of 2 plugs", "8 of 9 lb"]
     and tab.is_disabled("Toss the caber")
   tab.click("Novice")
   expect tab.texts(css(".score")) == ["1 of 1 solved"] and tab.count(css(".poured")) == 0
   tab.click("Amateur")
-  tab.type("Slot 7", "4")
+  load(tab, [(7, 4)])
   toss_on_a_guess(tab)
   tab.click("Skip to the result")
   expect tab.is_visible("They turned as one!")
@@ -67,7 +67,7 @@ test "two tabs that time and load at once share one round, and one toss" {
   (one, other) = (open_tab("/"), open_tab("/"))
   one.click("Hang from peg A")
   other.click("Hang from peg D")
-  other.type("Slot 4", "9")
+  load(other, [(4, 9)])
   wait(6s)
   expect one.texts(css(".peg-chip")) == ["A", "D"] and one.value("Slot 4") == "9"
   toss_on_a_guess(one)
@@ -77,28 +77,28 @@ test "two tabs that time and load at once share one round, and one toss" {
 
 test "a question that was left open doesn't toss a twin that another tab has since changed" {
   (one, other) = (open_tab("/"), open_tab("/"))
-  one.type("Slot 4", "9")
+  load(one, [(4, 9)])
   one.click("Toss the caber")
-  other.type("Slot 4", "2")
+  load(other, [(4, 2)])
   one.click("Toss anyway")
   expect one.count(css(".field")) == 0 and one.value("Slot 4") == "2"
 }
 
 test "a question that was left open doesn't toss the same twin against another log" {
   (one, other) = (open_tab("/"), open_tab("/"))
-  one.type("Slot 4", "9")
+  load(one, [(4, 9)])
   one.click("Toss the caber")
   toss_on_a_guess(other)
   other.click("Skip to the result")
   other.click("Next log")
-  other.type("Slot 4", "9")
+  load(other, [(4, 9)])
   one.click("Toss anyway")
   expect one.count(css(".field")) == 0 and one.has_text(css(".clue"), "Log 2 ")
 }
 
 test "a timing that ends while the question is open doesn't cancel the toss" {
   tab = open_tab("/")
-  tab.type("Slot 4", "9")
+  load(tab, [(4, 9)])
   tab.click("Hang from peg A")
   tab.click("Toss the caber")
   wait(6s)
@@ -114,7 +114,7 @@ fn miss_a_save(tab: BrowserTab, twin: Loading, results: List<Bool> = [], is_toss
 
 test "a tab that missed a toss can't take it back" {
   tab = open_tab("/")
-  tab.type("Slot 4", "9")
+  load(tab, [(4, 9)])
   miss_a_save(tab, [0, 0, 0, 9, 0, 0, 0, 0, 0], is_tossed: true)
   tab.click(each("Empty", "Plug slot 5"))
   tab.click("Skip to the result")
@@ -123,7 +123,7 @@ test "a tab that missed a toss can't take it back" {
 
 test "a tab that missed a whole log can't play it again, or change its score" {
   tab = open_tab("/")
-  tab.type("Slot 5", "7")
+  load(tab, [(5, 7)])
   miss_a_save(tab, [0, 0, 0, 0, 7, 0, 0, 0, 0], results: [false])
   toss_on_a_guess(tab)
   expect tab.has_text(css(".clue"), "Log 2 ") and tab.texts(css(".score")) == ["0 of 1 solved"]
@@ -131,7 +131,7 @@ test "a tab that missed a whole log can't play it again, or change its score" {
 
 test "a tab that missed the next log's toss doesn't score it, or lose it" {
   tab = open_tab("/")
-  tab.type("Slot 5", "7")
+  load(tab, [(5, 7)])
   toss_on_a_guess(tab)
   tab.click("Skip to the result")
   miss_a_save(tab, [1, 0, 0, 0, 0, 0, 0, 0, 0], results: [true], is_tossed: true)
@@ -143,7 +143,7 @@ test "a tab that missed the next log's toss doesn't score it, or lose it" {
 
 test "a tab that missed a change to the twin doesn't toss one that its player hasn't seen" {
   tab = open_tab("/")
-  tab.type("Slot 4", "9")
+  load(tab, [(4, 9)])
   miss_a_save(tab, [0, 0, 0, 2, 0, 0, 0, 0, 0])
   toss_on_a_guess(tab)
   expect tab.count(css(".field")) == 0 and tab.value("Slot 4") == "2"
@@ -151,7 +151,7 @@ test "a tab that missed a change to the twin doesn't toss one that its player ha
 
 test "a tab that missed a change of level still shows the toss that its player made" {
   tab = open_tab("/")
-  tab.type("Slot 4", "9")
+  load(tab, [(4, 9)])
   text = stored_save(tab) else panic("a move is saved")
   elsewhere = text.replace(`"level":"novice"`, `"level":"open"`)
   write_save(tab, elsewhere, is_heard: false)
@@ -172,7 +172,7 @@ fn save_with_twin(slots: Str) -> Text {
 test "a save with a lawful twin is read, and written back in the same shape" {
   tab = open_page(save: save_with_twin("9,0,0,0,0,0,0,0,0"))
   expect tab.has_text(css(".clue"), "Log 2 ") and tab.count(css(".poured")) == 9
-  tab.type("Slot 9", "1")
+  load(tab, [(9, 1)])
   expect stored_save(tab) == save_with_twin("9,0,0,0,0,0,0,0,1")
 }
 
@@ -212,7 +212,7 @@ test "a move ends the message even if it can't be saved" {
   tab = open_page(save: "oops")
   tab.set_storage_full(true)
   for number in [1, 2] {
-    tab.type("Slot {number}", "1")
+    load(tab, [(number, 1)])
     expect tab.texts(css(".page > .alert")) == [] and tab.count(css(".poured")) == number
   }
 
@@ -221,11 +221,11 @@ test "a move ends the message even if it can't be saved" {
 
 test "if the save is spoiled while the page is open, the game goes on and isn't called new" {
   tab = open_tab("/")
-  tab.type("Slot 1", "1")
+  load(tab, [(1, 1)])
   write_save(tab, "oops")
   expect tab.texts(role(:alert))
     == ["Your save has become unreadable, so the game that was open takes its place."]
-  tab.type("Slot 2", "2")
+  load(tab, [(2, 2)])
   expect tab.count(role(:alert)) == 0
   tab.reload()
   expect tab.count(css(".poured")) == 3 and unread_text(tab) == "oops"
@@ -234,7 +234,7 @@ test "if the save is spoiled while the page is open, the game goes on and isn't 
 test "a first visit and a readable save get no such message" {
   tab = open_tab("/")
   expect not tab.is_visible(apology)
-  tab.type("Slot 1", "1")
+  load(tab, [(1, 1)])
   tab.reload()
   expect not tab.is_visible(apology)
 }
@@ -244,7 +244,7 @@ test "the game can be played when nothing can be saved" {
   tab = open_tab("/")
   tab.set_storage_full(true)
   time_from(tab, "A")
-  tab.type("Slot 5", "7")
+  load(tab, [(5, 7)])
   tab.click("Toss the caber")
   tab.click("Skip to the result")
   expect tab.is_visible("They turned as one!")
@@ -261,8 +261,7 @@ test "a hint is offered after two timings, names a plugged slot, and is owned up
   tab.click("Hint")
   tab.reload()
   expect tab.texts(css(".hint")) == ["Hint: slot 6 has a plug"]
-  tab.type("Slot 6", "5")
-  tab.type("Slot 7", "4")
+  load(tab, [(6, 5), (7, 4)])
   tab.click("Toss the caber")
   tab.click("Skip to the result")
   expect tab.is_visible("You found every pound of lead, with times from 2 pegs and a hint.")

@@ -95,12 +95,17 @@ pub fn load(tab: BrowserTab, plugs: [(Int, Int)]) {
   for (number, pounds) in plugs { tab.type("Slot {number}", "{pounds}") }
 }
 
-// The twin's plugs, in the form that `load` takes.
-pub fn twin(tab: BrowserTab) -> List<(Int, Int)> {
-  List
-    .filled_by(9, slot => (slot + 1, tab.count(css(".slot:nth-of-type({slot + 1}) .poured"))))
-    .filter(((_, pounds)) => pounds > 0)
+// These give plugs in the form that `load` takes.
+pub fn plugs_in(slots: [Int]) -> List<(Int, Int)> {
+  List.filled_by(9, slot => (slot + 1, slots[slot])).filter(((_, pounds)) => pounds > 0)
 }
+
+pub fn twin(tab: BrowserTab) -> List<(Int, Int)> {
+  plugs_in(List.filled_by(9, slot => tab.count(css(".slot:nth-of-type({slot + 1}) .poured"))))
+}
+
+// The line above the workshop, which says whose log it is and what it hides.
+pub fn clue(tab: BrowserTab) -> Text { tab.texts(css(".clue")).join("") }
 
 // Each peg in the notebook, followed by the log's time from it.
 pub fn log_times(tab: BrowserTab) -> List<Text> { tab.texts(css(".notebook td:nth-child(-n + 2)")) }

@@ -11,7 +11,7 @@ fn pixels(spot: Spot, width: F64, height: F64) -> (F64, F64) {
   (spot.x * width / 100.0 + spot.shift, spot.y * height / 100.0 + spot.drop)
 }
 
-fn touch(one: Spot, other: Spot, width: F64, height: F64) -> Bool {
+fn overlap(one: Spot, other: Spot, width: F64, height: F64) -> Bool {
   across = (one.x - other.x) * width / 100.0 + one.shift - other.shift
   down = (one.y - other.y) * height / 100.0 + one.drop - other.drop
   across.abs() < one.half_width + other.half_width
@@ -27,7 +27,7 @@ fn expect_apart(frame: Frame, twin: Point, hidden: Loading) {
   expect spots.size == 9
   for (width, height) in plot_sizes {
     for i, spot in spots {
-      expect not spots[..i].any(other => touch(spot, other, width, height))
+      expect not spots[..i].any(other => overlap(spot, other, width, height))
     }
   }
 }
@@ -96,7 +96,7 @@ fn expect_names_placed(frame: Frame, twin: Point, is_away: Bool, log: Point?) {
   for (width, height) in plot_sizes {
     for i, name in names {
       expect is_on_plot(name, width, height)
-      expect not (marks + names[..i]).any(other => touch(name, other, width, height))
+      expect not (marks + names[..i]).any(other => overlap(name, other, width, height))
       (at, mark) = (pixels(name, width, height), pixels(marks[i], width, height))
       expect (at.0 - mark.0).abs() <= name.half_width + 30.0
 

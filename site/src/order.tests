@@ -1,6 +1,6 @@
 // The order of the logs as a player meets it, and saves from before there was one.
 import test_tabs { BrowserTab, css }
-import ./helpers { log_times, open_page, save_text, time_from, toss_on_a_guess }
+import ./helpers { load, log_times, open_page, plugs_in, save_text, time_from, toss_on_a_guess }
 import ./puzzle { Level }
 import ./season { Progress }
 
@@ -12,10 +12,7 @@ const old_save = `{"level":"open","levels":[["open",{"results":[true,true,false,
 // Wins the log in play with the plugs that the new order has for it.
 fn win(tab: BrowserTab, level: Level, number: Int) {
   expect tab.has_text(css(".clue"), "Log {number} ")
-  for slot, pounds in puzzle.deal(level, number, :new_order).hidden {
-    if pounds > 0 { tab.type("Slot {slot + 1}", "{pounds}") }
-  }
-
+  load(tab, plugs_in(puzzle.deal(level, number, :new_order).hidden))
   toss_on_a_guess(tab)
   tab.click("Skip to the result")
   expect tab.is_visible("They turned as one!")
@@ -71,7 +68,7 @@ test "an old save keeps its scores and each level's log, and then joins the new 
   expect tab.count(css(".alert")) == 0
   expect tab.texts(css(".hint")) == ["Hint: slot 2 has a plug"]
   expect log_times(tab) == ["A", "10.545 s", "D", "9.978 s"]
-  tab.type("Slot 4", "7")
+  load(tab, [(4, 7)])
   tab.reload()
   expect log_times(tab) == ["A", "10.545 s", "D", "9.978 s"]
   tab.click("Toss the caber")

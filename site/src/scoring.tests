@@ -1,6 +1,6 @@
 // The points as a player meets them.
 import test_tabs { BrowserTab, css, wait }
-import ./helpers { drill, findings, open_page, open_timed, time_from, toss_on_a_guess }
+import ./helpers { drill, findings, load, open_page, open_timed, time_from, toss_on_a_guess }
 
 with test_tabs
 
@@ -29,8 +29,7 @@ test "a win earns what the drillings left, and the next log adds it once" {
   expect standing(tab) == ["Worth 8 points"]
   drill(tab, 7)
   expect standing(tab) == ["Worth 6 points"]
-  tab.type("Slot 1", "7")
-  tab.type("Slot 5", "1")
+  load(tab, [(1, 7), (5, 1)])
   expect toss_for_result(tab) == ["{found} 1 peg and 2 drillings.", "You earned 6 points."]
   tab.reload()
   tab.click("Skip to the result")
@@ -51,7 +50,7 @@ test "the hint costs a point, passes over a drilled plug, and stays the same" {
   tab.reload()
   expect findings(tab) == ["Slot 1: 7 lb", "Slot 5: 1 lb"]
   expect tab.is_visible("Hint: slot 5 has a plug")
-  tab.type("Slot 9", "6")
+  load(tab, [(9, 6)])
   expect toss_for_result(tab) == ["{found} 2 pegs, 2 drillings and a hint.", "You earned 4 points."]
 }
 
@@ -101,7 +100,7 @@ test "a log is never worth less than a point, and a lost one earns nothing but i
   expect standing(tab) == ["Worth 1 point"] and not tab.is_visible("Hint")
   expect toss_for_result(tab) == ["{found} 2 pegs and 6 drillings.", "You earned 1 point."]
   tab.click("Next log")
-  tab.type("Slot 3", "5")
+  load(tab, [(3, 5)])
   toss_on_a_guess(tab)
   tab.click("Skip to the result")
   expect tab.is_visible("They parted ways.") and tab.is_visible("You earned no points.")
@@ -120,7 +119,7 @@ test "an older save's finished logs get no points, and its logs in play do" {
   expect standing(tab) == ["1 of 2 solved", "Worth 8 points"]
   drill(tab, 5)
   expect findings(tab) == ["Slot 5: 1 lb"] and tab.is_visible("Hint: slot 5 has a plug")
-  tab.type("Slot 6", "4")
+  load(tab, [(6, 4)])
   expect toss_for_result(tab) == ["{found} 2 pegs, 1 drilling and a hint.", "You earned 6 points."]
   tab.click("Next log")
   expect standing(tab) == ["2 of 3 solved", "6 points from 1 log", "Worth 10 points"]

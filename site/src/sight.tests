@@ -1,6 +1,6 @@
 // No claim says what a view draws, so these play two logs side by side, and compare the pages.
 import test_tabs { BrowserTab, css, wait }
-import ./helpers { at_log, drill, open_page, save_text }
+import ./helpers { at_log, drill, load, open_page, plugs_in, save_text }
 import ./puzzle { Level }
 
 with test_tabs
@@ -57,10 +57,12 @@ test "two logs with the same clue, times, drillings and hint look alike until an
   expect words(one, first) == words(other, second)
 
   // The twin gets the first log's plugs, so it's right in one tab and wrong in the other.
-  for slot, pounds in puzzle.deal(pair.level, first, :old_order).hidden {
-    for tab in [one, other] { tab.type("Slot {slot + 1}", "{pounds}") }
-  }
+  (these, those) = (
+    puzzle.deal(pair.level, first, :old_order).hidden,
+    puzzle.deal(pair.level, second, :old_order).hidden,
+  )
 
+  for tab in [one, other] { load(tab, plugs_in(these)) }
   for letter in pair.pegs {
     expect words(one, first) == words(other, second)
     for tab in [one, other] { tab.click("Hang from peg {letter}") }
@@ -71,10 +73,6 @@ test "two logs with the same clue, times, drillings and hint look alike until an
     for tab in [one, other] { tab.click("Hint") }
   }
 
-  (these, those) = (
-    puzzle.deal(pair.level, first, :old_order).hidden,
-    puzzle.deal(pair.level, second, :old_order).hidden,
-  )
   for slot, pounds in these {
     if pounds != those[slot] { continue }
     for tab in [one, other] { drill(tab, slot + 1) }

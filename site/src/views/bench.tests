@@ -8,7 +8,7 @@ import ../helpers {
 with test_tabs
 
 // Holds the mouse's button down for a while, slips one pixel sideways, and lets go.
-fn press(tab: BrowserTab, place: Place, held_for: Duration = 0s) {
+fn press_and_slip(tab: BrowserTab, place: Place, held_for: Duration = 0s) {
   point_to(tab, place)
   tab.pointer_down()
   wait(held_for)
@@ -31,7 +31,7 @@ test "an ingot that's held while the stopwatch stops pours its own weight" {
   wait(4s)
   expect not tab.texts(css(".peg-chip")).has(peg)
   slots = tab.bounding_box(css(".slots"))
-  press(tab, ingot(tab, 5, pounds), held_for: 6s)
+  press_and_slip(tab, ingot(tab, 5, pounds), held_for: 6s)
   expect tab.texts(css(".peg-chip")).has(peg)
   expect twin(tab) == [(5, pounds)] and tab.bounding_box(css(".slots")) == slots
 }
@@ -47,7 +47,7 @@ test "the press that clears a message pours its own weight" {
   (width, height, address, save, slot_number, pounds) = each(cases)
   tab = open_page(address, save: save, window: (width, height))
   expect tab.texts(css(".alert")).size == 1
-  press(tab, ingot(tab, slot_number, pounds))
+  press_and_slip(tab, ingot(tab, slot_number, pounds))
   expect twin(tab) == [(slot_number, pounds)] and tab.texts(css(".alert")) == []
 }
 
@@ -56,7 +56,7 @@ test "a press that adds one plug too many pours its own weight" {
   tab = open_page(window: (1200, 800))
   tab.click("Amateur")
   load(tab, [(1, 1), (2, 1)])
-  press(tab, ingot(tab, 5, 4))
+  press_and_slip(tab, ingot(tab, 5, 4))
   expect twin(tab) == [(1, 1), (2, 1), (5, 4)]
   expect tab.texts(css(".tally")) == ["3 plugs, needs 2", "6 of 9 lb"]
 }
@@ -150,7 +150,7 @@ test "the slots keep their place in a window that's scrolled to the foot of the 
       () => tab.bounding_box(css(".slots")) == slots,
       () => {
         wait(6s)
-        for pounds in [7, 3] { press(tab, ingot(tab, 5, pounds)) }
+        for pounds in [7, 3] { press_and_slip(tab, ingot(tab, 5, pounds)) }
       },
     )
 

@@ -1,6 +1,6 @@
 import test_tabs { BrowserTab, css, open_tab, wait }
 import ../helpers {
-  attribute, drill, findings, log_times, open_page, open_timed, stored_save, toss_on_a_guess,
+  attribute, drill, findings, load, log_times, open_page, open_timed, stored_save, toss_on_a_guess,
   write_save,
 }
 
@@ -19,7 +19,7 @@ test "a log can be drilled once a time is in the notebook, and the count uses th
   drill(tab, 9)
   expect suspects(tab)
     == "2 of the 5,040 allowed loadings fit the log's times and drillings. Try another peg."
-  tab.type("Slot 7", "3")
+  load(tab, [(7, 3)])
   drill(tab, 7)
   expect findings(tab) == ["Slot 9: 6 lb", "Slot 7: empty"]
   expect attribute(tab, ".findings", "aria-live") == "polite"
@@ -30,8 +30,7 @@ test "a log can be drilled once a time is in the notebook, and the count uses th
 
 test "the advice says when it rests on the drillings" {
   tab = open_timed("Champion", ["A"])
-  tab.type("Slot 1", "7")
-  tab.type("Slot 5", "1")
+  load(tab, [(1, 7), (5, 1)])
   drill(tab, 9)
   expect tab.texts(css(".advice")) == [
     "Your twin matches the drillings and keeps time so far, like 1 other loading. Another peg could settle it.",
@@ -147,7 +146,7 @@ test "a drilled slot is locked in the twin, has no trail, and shows as a hole in
     expect tab.value("Slot 9") == "6"
   }
 
-  tab.type("Slot 3", "2")
+  load(tab, [(3, 2)])
   tab.click("Empty")
   for _ in ["before a reload", "after one"] {
     expect tab.texts(css(".hole.plugged")) == ["6 lb"] and tab.is_disabled("Empty")
@@ -167,13 +166,13 @@ test "a tab that missed a drilling can't undo it, repeat it, or toss a twin that
     tab.click("Champion")
     tab.click("Hang from peg A")
     tab.click("Take down")
-    for (number, pounds) in [(1, 7), (5, 2), (9, 5)] { tab.type("Slot {number}", "{pounds}") }
+    load(tab, [(1, 7), (5, 2), (9, 5)])
   }
 
   drill(first, 9)
   write_save(second, stored_save(first), is_heard: false)
   match each("pour", "drill", "toss") {
-    "pour" => second.type("Slot 9", "2")
+    "pour" => load(second, [(9, 2)])
     "drill" => drill(second, 9)
     else => toss_on_a_guess(second)
   }

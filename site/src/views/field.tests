@@ -1,6 +1,6 @@
 import test_tabs { BrowserTab, css, open_tab, wait }
 import ../helpers {
-  attribute, heaviest_clues, number, numbers, open_page, toss_on_a_guess, watch_toss,
+  attribute, heaviest_clues, load, number, numbers, open_page, toss_on_a_guess, watch_toss,
 }
 import ../loading { Loading }
 
@@ -40,8 +40,7 @@ test "every twin that a clue allows flies and falls within the picture" {
 // Open log 1 hides 6 lb in slot 2 and 7 lb in slot 4.
 fn toss_first_open_log(tab: BrowserTab, in_slot_4: Int) {
   tab.click("Open")
-  tab.type("Slot 2", "6")
-  tab.type("Slot 4", "{in_slot_4}")
+  load(tab, [(2, 6), (4, in_slot_4)])
   toss_on_a_guess(tab)
 }
 

@@ -1,5 +1,5 @@
 import test_tabs { BrowserTab, css, open_tab, wait }
-import ../helpers { attribute, numbers, open_page, time_from, toss_on_a_guess, watch_toss }
+import ../helpers { attribute, load, numbers, open_page, time_from, toss_on_a_guess, watch_toss }
 
 with test_tabs
 
@@ -16,15 +16,15 @@ test "the toss waits for a twin that fits the clue" {
   tab = open_tab("/")
   expect tab.is_disabled("Toss the caber")
     and tab.is_visible("To toss, the twin needs exactly 1 plug.")
-  tab.type("Slot 1", "4")
+  load(tab, [(1, 4)])
   expect not tab.is_disabled("Toss the caber")
-  tab.type("Slot 2", "4")
+  load(tab, [(2, 4)])
   expect tab.is_disabled("Toss the caber")
 }
 
 test "a guess is questioned before it's tossed, and can be taken back" {
   tab = open_tab("/")
-  tab.type("Slot 5", "7")
+  load(tab, [(5, 7)])
   tab.click("Toss the caber")
   tab.click("Keep looking")
   expect tab.count(css(".field")) == 0 and tab.value("Slot 5") == "7"
@@ -35,7 +35,7 @@ test "a guess is questioned before it's tossed, and can be taken back" {
 test "the right twin tumbles with the log all the way over" {
   tab = open_tab("/")
   time_from(tab, "A")
-  tab.type("Slot 5", "7")
+  load(tab, [(5, 7)])
   tab.click("Toss the caber")
   for _ in 0..36 {
     wait(250ms)
@@ -47,7 +47,7 @@ test "the right twin tumbles with the log all the way over" {
 
 test "a twin that's a pound too heavy is carried with the log, and then falls back" {
   tab = open_tab("/")
-  tab.type("Slot 5", "8")
+  load(tab, [(5, 8)])
   toss_on_a_guess(tab)
   wait(1s)
   expect are_together(tab)
@@ -59,7 +59,7 @@ test "a twin that's a pound too heavy is carried with the log, and then falls ba
 test "the log keeps its secret until both have landed" {
   tab = open_tab("/")
   for letter in ["A", "F"] { time_from(tab, letter) }
-  tab.type("Slot 5", "7")
+  load(tab, [(5, 7)])
   tab.click("Toss the caber")
   wait(5s)
   expect tab.count(css(".original .plug")) == 0 and tab.count(css("figcaption")) == 0
@@ -72,7 +72,7 @@ test "the log keeps its secret until both have landed" {
 
 test "a wrong answer is shown beside the truth, with the peg that gives it away" {
   tab = open_tab("/")
-  tab.type("Slot 4", "9")
+  load(tab, [(4, 9)])
   toss_on_a_guess(tab)
   tab.click("Skip to the result")
   expect tab.is_visible("They parted ways.") and tab.count(css(".cheering")) == 0
@@ -113,7 +113,7 @@ test "a twin that lands on its tip is said to have spun too far" {
 
 test "watching again plays the same toss" {
   tab = open_tab("/")
-  tab.type("Slot 5", "6")
+  load(tab, [(5, 6)])
   toss_on_a_guess(tab)
   tab.click("Skip to the result")
   first = tab.texts(css(".summary"))
@@ -132,7 +132,7 @@ fn is_in_window(tab: BrowserTab, selector: Str, window_height: Int) -> Bool {
 test "the toss can be seen on a phone that's held sideways" {
   set_time_limit(120s)
   tab = open_page(window: (844, 390), every_frame: true)
-  tab.type("Slot 5", "6")
+  load(tab, [(5, 6)])
   toss_on_a_guess(tab)
   expect is_in_window(tab, ".field", 390)
 }
@@ -141,7 +141,7 @@ test "in any window, the whole field shows while a toss plays, and the verdict o
   set_time_limit(240s)
   (width, height) = each((568, 260), (640, 400), (1280, 480), (320, 480), (1280, 800))
   tab = open_page(window: (width, height))
-  tab.type("Slot 5", "6")
+  load(tab, [(5, 6)])
   toss_on_a_guess(tab)
   expect is_in_window(tab, ".field", height) and tab.is_focused(css(".result"))
   wait(9s)

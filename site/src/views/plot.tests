@@ -42,7 +42,7 @@ test "the twin's dot is at its balance and spread, and moves to the end of a slo
   tab = open_tab("/")
   expect is_at(tab, place_of(tab, twin_dot), 104.0, 55.0)
   trail_end = place_of(tab, ".trails > :nth-child(2) .marker:has(.tag)")
-  tab.type("Slot 2", "9")
+  load(tab, [(2, 9)])
   expect place_of(tab, twin_dot) == trail_end
   expect is_at(tab, trail_end, 95.91, 55.38)
   tab.hover("Slot 7")
@@ -67,7 +67,7 @@ test "the close-up centers on the log, and keeps a distant twin at its edge" {
   tab.click("Close up")
   expect place_of(tab, log_ring) == (50.0, 50.0)
   expect tab.texts(css(".twin-dot")) == ["twin, further off"] and place_of(tab, twin_dot).1 == 0.0
-  tab.type("Slot 5", "7")
+  load(tab, [(5, 7)])
   expect tab.texts(css(".twin-dot")) == ["twin"] and place_of(tab, twin_dot) == (50.0, 50.0)
 }
 
@@ -76,15 +76,15 @@ test "the labels keep off the ring and off each other, on a laptop and on a phon
   tab = open_page(window: (each(1360, 390, 320), 800), reduced_motion: true)
   tab.click("Champion")
   for letter in ["A", "D"] { tab.click("Hang from peg {letter}") }
-  for (slot, pounds) in [(1, 7), (5, 2), (9, 5)] { tab.type("Slot {slot}", "{pounds}") }
+  load(tab, [(1, 7), (5, 2), (9, 5)])
   expect_apart(tab, 5)
-  tab.type("Slot 2", "1")
+  load(tab, [(2, 1)])
   expect tab.texts(css(".tally"))[0] == "4 plugs, needs 3"
 
   // The twin ends up in the ring, with every curve drawn.
   for letter in ["B", "C", "E", "F"] { tab.click("Hang from peg {letter}") }
-  for (slot, pounds) in [(2, 0), (5, 1), (9, 6)] {
-    tab.type("Slot {slot}", "{pounds}")
+  for plug in [(2, 0), (5, 1), (9, 6)] {
+    load(tab, [plug])
     expect_apart(tab, 9)
   }
 

@@ -1,5 +1,5 @@
 import test_tabs { BrowserTab, css, open_tab, wait }
-import ../helpers { log_times, time_from, toss_on_a_guess }
+import ../helpers { load, log_times, time_from, toss_on_a_guess }
 
 with test_tabs
 
@@ -15,7 +15,7 @@ test "a log that's taken down early has its full time noted, and only once" {
   tab.click("Take down")
   expect log_times(tab) == ["A", "10.698 s"] and tab.texts(css(".curve")) == ["A"]
   always(() => log_times(tab) == ["A", "10.698 s"], () => time_from(tab, "A"))
-  tab.type("Slot 5", "7")
+  load(tab, [(5, 7)])
   tab.click("Toss the caber")
   tab.click("Skip to the result")
   expect tab.is_visible("You found every pound of lead, with times from 1 peg.")
@@ -31,7 +31,7 @@ test "another peg, or a reload, notes a timing that hadn't ended" {
 
 test "a toss before the stopwatch stops counts the peg, and the next log starts without it" {
   tab = open_tab("/")
-  tab.type("Slot 5", "7")
+  load(tab, [(5, 7)])
   glimpse(tab, "C")
   toss_on_a_guess(tab)
   tab.click("Skip to the result")
@@ -42,7 +42,7 @@ test "a toss before the stopwatch stops counts the peg, and the next log starts 
 }
 
 // All that the times so far have told the player.
-fn findings(tab: BrowserTab) -> List<Text> {
+fn told_so_far(tab: BrowserTab) -> List<Text> {
   tab.texts(css(".notebook, .curve, .crossing-name, .advice, .pegs .timed"))
 }
 
@@ -50,9 +50,9 @@ test "the notebook, the chart, the advice and the hint wait for a first timing's
   set_time_limit(120s)
   tab = open_tab("/")
   time_from(tab, "A")
-  before = findings(tab)
+  before = told_so_far(tab)
   always(
-    () => findings(tab) == before,
+    () => told_so_far(tab) == before,
     () => {
       // Neither of these ends the timing, though the second starts it again.
       glimpse(tab, "C")
