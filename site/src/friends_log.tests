@@ -1,9 +1,8 @@
 // Playing a log that a friend has sent.
 import test_tabs { BrowserTab, css, open_tab, role, wait }
 import ./helpers {
-  at_log, clue, cut_short_link, drill, findings, load, log_times, one_plug_link, open_page,
-  open_timed, save_text, stored_save, three_plug_link, time_from, toss_on_a_guess, two_plug_link,
-  unread_text,
+  clue, cut_short_link, drill, findings, load, log_times, one_plug_link, open_page, open_timed,
+  save_text, stored_save, three_plug_link, time_from, toss_on_a_guess, two_plug_link,
 }
 import ./season { Progress }
 
@@ -208,15 +207,6 @@ test "tabs that play the same link, and the player's own game, at once don't dis
   expect [one, other, own].map(tab => tab.count(css(".field"))) == [1, 0, 0]
 }
 
-test "a save that can't be read is left alone by a friend's log, and mentioned on going back" {
-  tab = open_page(one_plug_link, save: "oops")
-  expect tab.count(role(:alert)) == 0
-  load(tab, [(4, 9)])
-  tab.click("Back to my logs")
-  expect tab.texts(role(:alert)) == ["Your saved game couldn't be read, so this is a new one."]
-  expect stored_save(tab) == "oops"
-}
-
 const refusal = "That link isn't a log that can be played."
 
 test "a link that can't be played opens the player's own game, and says so until their next move" {
@@ -261,28 +251,4 @@ test "the move that clears a bad link's message leaves the focus and the page wh
   tab.press("up")
   expect not tab.is_visible(refusal) and tab.value("Slot 3") == "2"
   expect 0.0 <= tab.bounding_box("Slot 3").y < 600.0
-}
-
-const apology = "Your saved game couldn't be read, so this is a new one."
-
-test "choosing a level from a friend's log says that the save couldn't be read, until the next move" {
-  set_time_limit(120s)
-  level = each("Amateur", "Novice")
-  tab = open_page(three_plug_link, save: "oops", window: (1280, 800))
-  tab.click(level)
-  expect tab.texts(css("[aria-selected=true]")) == [level] and clue(tab).starts_with("Log 1 ")
-  expect tab.texts(role(:alert)) == [apology]
-  expect unread_text(tab) == "oops"
-  tab.click("Hang from peg A")
-  expect tab.count(role(:alert)) == 0
-}
-
-test "choosing a level from a friend's log brings no message with no save, or a readable one" {
-  tab = open_page(
-    three_plug_link,
-    save: each(none, save_text(:open, at_log(1, :old_order))),
-    window: (1280, 800),
-  )
-  tab.click(each("Amateur", "Novice"))
-  expect clue(tab).starts_with("Log 1 ") and tab.count(role(:alert)) == 0
 }

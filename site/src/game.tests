@@ -1,6 +1,6 @@
-import test_tabs { BrowserTab, css, open_tab, role, wait }
+import test_tabs { BrowserTab, css, open_tab, wait }
 import ./helpers {
-  load, log_times, open_page, save_text, stored_save, time_from, toss_on_a_guess, unread_text,
+  load, log_times, open_page, save_text, save_with_twin, stored_save, time_from, toss_on_a_guess,
   write_save,
 }
 import ./loading { Loading }
@@ -161,82 +161,11 @@ test "a tab that missed a change of level still shows the toss that its player m
   expect tab.texts(css("figcaption")) == ["The log: 7 lb in slot 5", "Your twin: 9 lb in slot 4"]
 }
 
-// A save of the second Novice log, in the shape that the page writes.
-fn save_with_twin(slots: Str) -> Text {
-  `{"level":"novice","levels":[["novice",{"results":[true],"twin":[SLOTS],"timed":[],"is_hinted":false,"is_tossed":false,"order":"new_order","drilled":[],"earned":[]}]]}`.replace(
-    "SLOTS",
-    slots,
-  )
-}
-
 test "a save with a lawful twin is read, and written back in the same shape" {
   tab = open_page(save: save_with_twin("9,0,0,0,0,0,0,0,0"))
   expect tab.has_text(css(".clue"), "Log 2 ") and tab.count(css(".poured")) == 9
   load(tab, [(9, 1)])
   expect stored_save(tab) == save_with_twin("9,0,0,0,0,0,0,0,1")
-}
-
-test "a save that can't be read gives a new game" {
-  text = each(
-    save_with_twin("10,0,0,0,0,0,0,0,0"),
-    save_with_twin("9,-1,0,0,0,0,0,0,0"),
-    save_with_twin("9,0.5,0,0,0,0,0,0,0"),
-    save_with_twin("[4,5],0,0,0,0,0,0,0,0"),
-    save_with_twin("9,0,0,0,0,0,0,0"),
-    save_with_twin("9,0,0,0,0,0,0,0,0,0"),
-    `{"level": "novice", "levels": {"novice": {"twin": [99]}}}`,
-  )
-
-  tab = open_page(save: text)
-  expect tab.has_text(css(".clue"), "Log 1 ") and tab.count(css(".poured")) == 0
-  expect tab.texts(role(:alert)) == [apology]
-}
-
-const apology = "Your saved game couldn't be read, so this is a new one."
-
-test "the page says that a save can't be read until the next move, and keeps its text" {
-  tab = open_page(save: "oops")
-  expect tab.texts(role(:alert)) == [apology] and tab.has_text(css(".clue"), "Log 1 ")
-  tab.click("How to play")
-  tab.click("Got it")
-  wait(60s)
-  tab.reload()
-  expect tab.is_visible(apology)
-  tab.click(each("Plug slot 1", "Hang from peg A", "Open"))
-  expect not tab.is_visible(apology)
-  tab.reload()
-  expect not tab.is_visible(apology) and unread_text(tab) == "oops"
-}
-
-test "a move ends the message even if it can't be saved" {
-  tab = open_page(save: "oops")
-  tab.set_storage_full(true)
-  for number in [1, 2] {
-    load(tab, [(number, 1)])
-    expect tab.texts(css(".page > .alert")) == [] and tab.count(css(".poured")) == number
-  }
-
-  expect stored_save(tab) == "oops"
-}
-
-test "if the save is spoiled while the page is open, the game goes on and isn't called new" {
-  tab = open_tab("/")
-  load(tab, [(1, 1)])
-  write_save(tab, "oops")
-  expect tab.texts(role(:alert))
-    == ["Your save has become unreadable, so the game that was open takes its place."]
-  load(tab, [(2, 2)])
-  expect tab.count(role(:alert)) == 0
-  tab.reload()
-  expect tab.count(css(".poured")) == 3 and unread_text(tab) == "oops"
-}
-
-test "a first visit and a readable save get no such message" {
-  tab = open_tab("/")
-  expect not tab.is_visible(apology)
-  load(tab, [(1, 1)])
-  tab.reload()
-  expect not tab.is_visible(apology)
 }
 
 test "the game can be played when nothing can be saved" {

@@ -42,6 +42,14 @@ pub fn save_text(level: Level, progress: Progress) -> Text {
     .replace("PROGRESS", json.encode(progress))
 }
 
+// A save of the second Novice log, in the shape that the page writes.
+pub fn save_with_twin(slots: Str) -> Text {
+  `{"level":"novice","levels":[["novice",{"results":[true],"twin":[SLOTS],"timed":[],"is_hinted":false,"is_tossed":false,"order":"new_order","drilled":[],"earned":[]}]]}`.replace(
+    "SLOTS",
+    slots,
+  )
+}
+
 // Opens a tab that's set up before the page loads. `test_tabs.open_tab` does for one that needs
 // nothing. Waits are quicker at four frames a second, so a test that watches motion has to ask for
 // `every_frame`. With no `save`, the tab finds whatever its browser has.
