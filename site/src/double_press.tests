@@ -77,6 +77,28 @@ test "a double tap on either of the drill's answers leaves the twin alone, and a
   expect twin(tab) == [(1, 7), (5, 1), (6, 2), (9, 6)]
 }
 
+test "a double tap can't drill, even where the question's button comes up under the finger" {
+  set_time_limit(120s)
+  tab = open_page(window: (390, 640), has_touch: true, reduced_motion: true, every_frame: true)
+  for target in ["Hang from peg A", "Drill slot 8"] { tab.tap(target) }
+  yes = tab.bounding_box("Drill it")
+  tab.tap("Leave it")
+  tab.scroll_by(css("html"), 0.0, tab.bounding_box("Drill slot 8").y - yes.y)
+  expect tab.bounding_box("Drill slot 8").overlaps(yes)
+  tab.point_at("Drill slot 8", 18.0, 18.0)
+  for _ in 0..2 {
+    tab.pointer_down()
+    tab.pointer_up()
+    wait(150ms)
+  }
+
+  expect findings(tab) == []
+  wait(1s)
+  tab.pointer_down()
+  tab.pointer_up()
+  expect findings(tab) == ["Slot 8: empty"]
+}
+
 // All that a press could change.
 fn state(tab: BrowserTab) -> (Text, Text?, Bool) {
   (tab.screen(), stored_save(tab), tab.count(css(".slot :focus")) > 0)

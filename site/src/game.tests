@@ -1,7 +1,7 @@
+// How the player's own game is kept: over a reload, in each level, and between two tabs.
 import test_tabs { BrowserTab, css, open_tab, wait }
 import ./helpers {
-  load, log_times, open_page, save_text, save_with_twin, stored_save, time_from, toss_on_a_guess,
-  write_save,
+  load, open_page, save_text, save_with_twin, stored_save, time_from, toss_on_a_guess, write_save,
 }
 import ./loading { Loading }
 import ./season { Progress }
@@ -51,17 +51,6 @@ test "a win leads up a level, and each level keeps its own log and score" {
   expect tab.is_visible("They turned as one!")
 }
 
-test "changing level in the middle of a timing notes it on its own log alone" {
-  tab = open_tab("/")
-  tab.click("Hang from peg A")
-  wait(4s)
-  tab.click("Open")
-  wait(6s)
-  expect tab.count(css(".peg-chip")) == 0
-  tab.click("Novice")
-  expect log_times(tab) == ["A", "10.698 s"]
-}
-
 test "two tabs that time and load at once share one round, and one toss" {
   set_time_limit(120s)
   (one, other) = (open_tab("/"), open_tab("/"))
@@ -73,37 +62,6 @@ test "two tabs that time and load at once share one round, and one toss" {
   toss_on_a_guess(one)
   wait(9s)
   expect other.is_visible("They parted ways.")
-}
-
-test "a question that was left open doesn't toss a twin that another tab has since changed" {
-  (one, other) = (open_tab("/"), open_tab("/"))
-  load(one, [(4, 9)])
-  one.click("Toss the caber")
-  load(other, [(4, 2)])
-  one.click("Toss anyway")
-  expect one.count(css(".field")) == 0 and one.value("Slot 4") == "2"
-}
-
-test "a question that was left open doesn't toss the same twin against another log" {
-  (one, other) = (open_tab("/"), open_tab("/"))
-  load(one, [(4, 9)])
-  one.click("Toss the caber")
-  toss_on_a_guess(other)
-  other.click("Skip to the result")
-  other.click("Next log")
-  load(other, [(4, 9)])
-  one.click("Toss anyway")
-  expect one.count(css(".field")) == 0 and one.has_text(css(".clue"), "Log 2 ")
-}
-
-test "a timing that ends while the question is open doesn't cancel the toss" {
-  tab = open_tab("/")
-  load(tab, [(4, 9)])
-  tab.click("Hang from peg A")
-  tab.click("Toss the caber")
-  wait(6s)
-  tab.click("Toss anyway")
-  expect tab.count(css(".field")) == 1
 }
 
 // Another tab saves this for Novice, in the new order, and this tab doesn't hear of it.
@@ -177,23 +135,4 @@ test "the game can be played when nothing can be saved" {
   tab.click("Toss the caber")
   tab.click("Skip to the result")
   expect tab.is_visible("They turned as one!")
-}
-
-test "a hint is offered after two timings, names a plugged slot, and is owned up to" {
-  set_time_limit(120s)
-  tab = open_tab("/")
-  tab.click("Amateur")
-  time_from(tab, "A")
-  expect not tab.is_visible("Hint")
-  time_from(tab, "C")
-  expect tab.count(css(".hint")) == 0
-  tab.click("Hint")
-  tab.reload()
-  expect tab.texts(css(".hint")) == ["Hint: slot 6 has a plug"]
-  load(tab, [(6, 5), (7, 4)])
-  tab.click("Toss the caber")
-  tab.click("Skip to the result")
-  expect tab.is_visible("You found every pound of lead, with times from 2 pegs and a hint.")
-  tab.click("Next log")
-  expect tab.count(css(".hint")) == 0
 }

@@ -132,6 +132,13 @@ pub fn numbers(tab: BrowserTab, selector: Str, name: Str) -> List<F64> {
   attribute(tab, selector, name).replace("translate(", "").cut(')').0.words().list().map(number)
 }
 
+// How far the "original" or the "twin" is turned on the rig.
+pub fn angle(tab: BrowserTab, side: Str) -> Text {
+  transform =
+    tab.attribute(css(".scene > .{side}"), "transform") else panic("the log has no transform")
+  transform.cut_text("rotate").1 else panic("the log isn't rotated")
+}
+
 pub fn toss_on_a_guess(tab: BrowserTab) {
   tab.click("Toss the caber")
   tab.click("Toss anyway")

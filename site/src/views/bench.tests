@@ -1,11 +1,54 @@
-// The slots keep their place, so that a press pours up to the ingot that it was aimed at.
-import test_tabs { BoundingBox, BrowserTab, css, wait }
+// The tallies, and pouring lead. The slots keep their place, so that a press pours up to the ingot
+// that it was aimed at.
+import test_tabs { BoundingBox, BrowserTab, css, open_tab, wait }
 import ../helpers {
   Place, at_log, cut_short_link, drill, ingot, load, open_page, point_to, save_text,
   three_plug_link, time_from, touch, twin,
 }
 
 with test_tabs
+
+test "the bench shows the lead that's poured, and counts it against the clue" {
+  tab = open_tab("/")
+  expect tab.texts(css(".tally")) == ["0 of 1 plug"]
+  load(tab, [(3, 6)])
+  expect tab.texts(css(".tally.success")) == ["1 of 1 plug"]
+  tab.click("Plug slot 9")
+  expect tab.texts(css(".tally.danger")) == ["2 plugs, needs 1"]
+  expect tab.texts(css(".hole")) == ["+", "+", "6 lb", "+", "+", "+", "+", "+", "1 lb"]
+  expect tab.count(css(".poured")) == 7
+  tab.click("Unplug slot 3")
+  expect tab.value("Slot 3") == "0" and tab.value("Slot 9") == "1"
+  tab.click("Empty")
+  expect tab.count(css(".poured")) == 0 and tab.is_disabled("Empty")
+}
+
+test "with too much lead, the tally says how much is needed" {
+  tab = open_tab("/")
+  tab.click("Amateur")
+  load(tab, [(2, 8)])
+  expect tab.texts(css(".tally")) == ["1 of 2 plugs", "8 of 9 lb"]
+  load(tab, [(6, 4)])
+  expect tab.texts(css(".tally")) == ["2 of 2 plugs", "12 lb, needs 9"]
+  load(tab, [(6, 1)])
+  expect tab.texts(css(".tally")) == ["2 of 2 plugs", "9 of 9 lb"]
+}
+
+test "pressing an ingot, or dragging to one, pours up to that ingot" {
+  set_time_limit(120s)
+  tab = open_page(window: (1360, 800))
+  slider = tab.bounding_box("Slot 3")
+  for pounds in [4, 9, 1] {
+    ingot = tab.bounding_box(css(".slot:nth-of-type(3) i:nth-child({10 - pounds})"))
+    tab.point_at("Slot 3", slider.width / 2.0, ingot.y + ingot.height / 2.0 - slider.y)
+    if pounds == 4 { tab.pointer_down() }
+    expect tab.value("Slot 3") == "{pounds}" and tab.count(css(".poured")) == pounds
+  }
+
+  tab.pointer_up()
+  tab.press("up")
+  expect tab.count(css(".poured")) == 2
+}
 
 // Holds the mouse's button down for a while, slips one pixel sideways, and lets go.
 fn press_and_slip(tab: BrowserTab, place: Place, held_for: Duration = 0s) {
@@ -68,6 +111,22 @@ test "a finger that drags in one plug too many pours up to the ingot that it sto
   (first, fourth) = (ingot(tab, 5, 1), ingot(tab, 5, 4))
   touch(tab, first, slide_to: fourth)
   expect twin(tab) == [(1, 1), (5, 4)]
+}
+
+test "the slots stay where they are when the tally of weight goes over" {
+  set_time_limit(120s)
+  tab = open_tab("/")
+  tab.click("Champion")
+  load(tab, [(1, 5), (2, 6)])
+  for width in [320, 430, 450, 480, 800, 1150, 1200] {
+    tab.resize(width, 800)
+    tops = [3, 4].map(pounds => {
+      load(tab, [(6, pounds)])
+      tab.bounding_box(css(".slots")).y - tab.bounding_box(css(".bench")).y
+    })
+
+    expect tops[0] == tops[1] and not tab.overflows_horizontally(css(".bench"))
+  }
 }
 
 // These take in each layout, and are closer together where words wrap.

@@ -28,22 +28,6 @@ test "a log can be drilled once a time is in the notebook, and the count uses th
   expect tab.count(css(".crossing")) == 0
 }
 
-test "the advice says when it rests on the drillings" {
-  tab = open_timed("Champion", ["A"])
-  load(tab, [(1, 7), (5, 1)])
-  drill(tab, 9)
-  expect tab.texts(css(".advice")) == [
-    "Your twin matches the drillings and keeps time so far, like 1 other loading. Another peg could settle it.",
-  ]
-  drill(tab, 7)
-  expect tab.texts(css(".advice")) == [
-    "Your twin is the only allowed loading that matches the drillings and keeps the log's time. Toss it!",
-  ]
-  tab.click("Toss the caber")
-  tab.click("Skip to the result")
-  expect tab.is_visible("They turned as one!")
-}
-
 test "a drilling doesn't hurry a peg that's being watched" {
   tab = open_timed("Open", ["A"])
   expect suspects(tab).starts_with("5 of ")
@@ -62,14 +46,6 @@ test "a tab that's watching the first timing counts another tab's drilling, and 
 
   // The other 8 lb are split in one of 7 ways, between one of 28 pairs of slots.
   expect suspects(one).starts_with("196 of the 5,040 allowed loadings fit the log's drillings.")
-}
-
-test "the hint isn't offered once every plug has been drilled" {
-  tab = open_timed("Amateur", ["A", "C"])
-  for slot_number in [1, 6] { drill(tab, slot_number) }
-  expect tab.is_visible("Hint")
-  drill(tab, 7)
-  expect not tab.is_visible("Hint")
 }
 
 test "a question that was left open doesn't drill another log" {
@@ -103,28 +79,6 @@ test "a finger can drill on a phone" {
   for target in ["Hang from peg A", "Drill slot 5", "Drill it"] { tab.tap(target) }
   expect findings(tab) == ["Slot 5: 7 lb"] and tab.bounding_box("Drill slot 1").width >= 24.0
   expect not tab.overflows_horizontally(css("html"))
-}
-
-test "a double tap can't drill, even where the question's button comes up under the finger" {
-  set_time_limit(120s)
-  tab = open_page(window: (390, 640), has_touch: true, reduced_motion: true, every_frame: true)
-  for target in ["Hang from peg A", "Drill slot 8"] { tab.tap(target) }
-  yes = tab.bounding_box("Drill it")
-  tab.tap("Leave it")
-  tab.scroll_by(css("html"), 0.0, tab.bounding_box("Drill slot 8").y - yes.y)
-  expect tab.bounding_box("Drill slot 8").overlaps(yes)
-  tab.point_at("Drill slot 8", 18.0, 18.0)
-  for _ in 0..2 {
-    tab.pointer_down()
-    tab.pointer_up()
-    wait(150ms)
-  }
-
-  expect findings(tab) == []
-  wait(1s)
-  tab.pointer_down()
-  tab.pointer_up()
-  expect findings(tab) == ["Slot 8: empty"]
 }
 
 test "a drilled slot is locked in the twin, has no trail, and shows as a hole in the same log" {

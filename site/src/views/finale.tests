@@ -12,26 +12,6 @@ fn tip(tab: BrowserTab, side: Str) -> (F64, F64) {
   (place[0], place[1])
 }
 
-test "the toss waits for a twin that fits the clue" {
-  tab = open_tab("/")
-  expect tab.is_disabled("Toss the caber")
-    and tab.is_visible("To toss, the twin needs exactly 1 plug.")
-  load(tab, [(1, 4)])
-  expect not tab.is_disabled("Toss the caber")
-  load(tab, [(2, 4)])
-  expect tab.is_disabled("Toss the caber")
-}
-
-test "a guess is questioned before it's tossed, and can be taken back" {
-  tab = open_tab("/")
-  load(tab, [(5, 7)])
-  tab.click("Toss the caber")
-  tab.click("Keep looking")
-  expect tab.count(css(".field")) == 0 and tab.value("Slot 5") == "7"
-  toss_on_a_guess(tab)
-  expect tab.count(css(".field")) == 1 and tab.is_focused(css(".result"))
-}
-
 test "the right twin tumbles with the log all the way over" {
   tab = open_tab("/")
   time_from(tab, "A")

@@ -1,7 +1,37 @@
+// The rig and its stopwatches, and when a peg counts.
 import test_tabs { BrowserTab, css, open_tab, wait }
-import ../helpers { load, log_times, time_from, toss_on_a_guess }
+import ../helpers { angle, attribute, load, log_times, time_from, toss_on_a_guess }
 
 with test_tabs
+
+test "each stopwatch stops at its own log's time" {
+  tab = open_tab("/")
+  expect tab.texts(css(".reading")) == ["0.000 s", "0.000 s"]
+  tab.click("Hang from peg A")
+  wait(5s)
+  expect tab.texts(css(".reading")) == ["10.698 s", "10.862 s"]
+  tab.click("Take down")
+  expect tab.texts(css(".reading")) == ["0.000 s", "0.000 s"]
+}
+
+test "the rig shows the twin's plugs, and never the log's" {
+  tab = open_tab("/")
+  expect tab.count(css(".scene .plug")) == 0
+  load(tab, [(2, 3)])
+  expect tab.count(css(".scene .plug")) == 1
+    and attribute(tab, ".scene > .twin .plug", "cx") == "42"
+}
+
+test "a twin with the log's own plugs swings in step with it, and another doesn't" {
+  tab = open_tab("/")
+  tab.click("Hang from peg C")
+  wait(20s)
+  expect angle(tab, "original") != angle(tab, "twin")
+  load(tab, [(5, 7)])
+  wait(3s)
+  expect angle(tab, "original") == angle(tab, "twin")
+  expect tab.texts(css(".reading")) == ["10.254 s", "10.254 s"]
+}
 
 fn glimpse(tab: BrowserTab, letter: Str) {
   tab.click("Hang from peg {letter}")
@@ -19,6 +49,20 @@ test "a log that's taken down early has its full time noted, and only once" {
   tab.click("Toss the caber")
   tab.click("Skip to the result")
   expect tab.is_visible("You found every pound of lead, with times from 1 peg.")
+}
+
+test "a timing that's interrupted is noted all the same" {
+  tab = open_tab("/")
+  tab.click("Hang from peg A")
+  wait(4s)
+  tab.click("Hang from peg B")
+  expect tab.texts(css(".peg-chip")) == ["A"]
+  wait(4s)
+  tab.click("Take down")
+  expect tab.texts(css(".peg-chip")) == ["A", "B"]
+  wait(10s)
+  time_from(tab, "E")
+  expect tab.texts(css(".peg-chip")) == ["A", "B", "E"]
 }
 
 test "another peg, or a reload, notes a timing that hadn't ended" {
@@ -65,6 +109,17 @@ test "the notebook, the chart, the advice and the hint wait for a first timing's
   wait(1s)
   expect log_times(tab) == ["A", "10.698 s", "C", "10.254 s"] and tab.is_visible("Hint")
   expect tab.texts(css(".curve")) == ["A", "C"] and tab.has_text(css(".advice"), "Steer the twin")
+}
+
+test "changing level in the middle of a timing notes it on its own log alone" {
+  tab = open_tab("/")
+  tab.click("Hang from peg A")
+  wait(4s)
+  tab.click("Open")
+  wait(6s)
+  expect tab.count(css(".peg-chip")) == 0
+  tab.click("Novice")
+  expect log_times(tab) == ["A", "10.698 s"]
 }
 
 test "a timing on one level doesn't hide the same peg's time on another" {
