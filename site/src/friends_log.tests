@@ -1,8 +1,9 @@
 // Playing a log that a friend has sent.
 import test_tabs { BrowserTab, css, open_tab, role, wait }
 import ./helpers {
-  clue, cut_short_link, drill, findings, load, log_times, one_plug_link, open_page, open_timed,
-  save_text, stored_save, three_plug_link, time_from, toss_on_a_guess, two_plug_link,
+  bad_link_message, clue, cut_short_link, drill, findings, load, log_times, one_plug_link,
+  open_page, open_timed, save_text, stored_save, three_plug_link, time_from, toss_on_a_guess,
+  two_plug_link,
 }
 import ./season { Progress }
 
@@ -207,8 +208,6 @@ test "tabs that play the same link, and the player's own game, at once don't dis
   expect [one, other, own].map(tab => tab.count(css(".field"))) == [1, 0, 0]
 }
 
-const refusal = "That link isn't a log that can be played."
-
 test "a link that can't be played opens the player's own game, and says so until their next move" {
   set_time_limit(120s)
   own = open_timed("Amateur", ["D"])
@@ -218,30 +217,30 @@ test "a link that can't be played opens the player's own game, and says so until
   tab = open_page(
     each(cut_short_link, "/#1", "/#11e44a769bb", "/#19a987374c6", "/#61d5393b0dc", "/#%E0%A4%A")
   )
-  expect tab.texts(role(:alert)) == [refusal] and tab.texts(css(".peg-chip")) == ["D"]
+  expect tab.texts(role(:alert)) == [bad_link_message] and tab.texts(css(".peg-chip")) == ["D"]
   expect clue(tab) == "Log 1 has been doctored. It hides 2 plugs of lead, weighing 9 lb in all."
   tab.click("How to play")
   tab.click("Got it")
   wait(60s)
-  expect tab.is_visible(refusal) and stored_save(tab) == save
+  expect tab.is_visible(bad_link_message) and stored_save(tab) == save
   tab.click("Hang from peg A")
-  expect not tab.is_visible(refusal)
+  expect not tab.is_visible(bad_link_message)
   wait(6s)
   expect tab.texts(css(".peg-chip")) == ["D", "A"]
   tab.reload()
-  expect not tab.is_visible(refusal)
+  expect not tab.is_visible(bad_link_message)
 }
 
 test "a bad link is mentioned over a log that has been tossed, and an ordinary visit isn't" {
   tab = open_tab("/?from=a-friend")
-  expect not tab.is_visible(refusal)
+  expect not tab.is_visible(bad_link_message)
   load(tab, [(5, 7)])
   toss_on_a_guess(tab)
   tab.visit(cut_short_link)
   tab.click("Skip to the result")
-  expect tab.texts(role(:alert)) == [refusal]
+  expect tab.texts(role(:alert)) == [bad_link_message]
   tab.click("Next log")
-  expect not tab.is_visible(refusal) and clue(tab).starts_with("Log 2 ")
+  expect not tab.is_visible(bad_link_message) and clue(tab).starts_with("Log 2 ")
 }
 
 test "the move that clears a bad link's message leaves the focus and the page where they are" {
@@ -249,6 +248,6 @@ test "the move that clears a bad link's message leaves the focus and the page wh
   tab = open_page(cut_short_link, window: (390, 600))
   tab.press_in("Slot 3", "up")
   tab.press("up")
-  expect not tab.is_visible(refusal) and tab.value("Slot 3") == "2"
+  expect not tab.is_visible(bad_link_message) and tab.value("Slot 3") == "2"
   expect 0.0 <= tab.bounding_box("Slot 3").y < 600.0
 }

@@ -15,6 +15,9 @@ pub const two_plug_link = "/#082e0795fd5"    // This hides 4 lb in slot 1 and 8 
 pub const three_plug_link = "/#11e44a769ba"  // This hides 5, 6 and 7 lb in slots 1, 2 and 6.
 pub const cut_short_link = "/#11e44a769b"
 
+pub const bad_link_message = "That link isn't a log that can be played."
+pub const apology = "Your saved game couldn't be read, so this is a new one."
+
 // This isn't taken from the page's code, since a change to it there would lose everyone's save.
 const save_key = "loaded-caber"
 

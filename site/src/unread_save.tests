@@ -1,14 +1,12 @@
 // However the player comes and goes, an unreadable save isn't replaced without their being told.
 import test_tabs { BrowserTab, css, open_tab, role, wait }
 import ./helpers {
-  at_log, clue, cut_short_link, load, one_plug_link, open_page, save_text, save_with_twin,
+  apology, at_log, clue, cut_short_link, load, one_plug_link, open_page, save_text, save_with_twin,
   stored_save, three_plug_link, unread_text, write_save,
 }
 import ./puzzle { Level }
 
 with test_tabs
-
-const apology = "Your saved game couldn't be read, so this is a new one."
 
 test "a save that can't be read gives a new game" {
   text = each(
@@ -46,6 +44,19 @@ test "the page says that a save can't be read until the next move, and keeps its
   expect not tab.is_visible(apology)
   tab.reload()
   expect not tab.is_visible(apology) and unread_text(tab) == "oops"
+}
+
+test "a save that still owes the message shows it until a move, and then drops it" {
+  tab = open_page(save: `{"level":"open","levels":[],"untold":"new_game"}`)
+  for _ in ["before a reload", "after one"] {
+    expect tab.texts(css("[aria-selected=true]")) == ["Open"]
+    expect tab.texts(role(:alert)) == [apology]
+    tab.reload()
+  }
+
+  load(tab, [(1, 1)])
+  expect tab.count(role(:alert)) == 0
+  expect stored_save(tab) is some(text) and not text.contains("untold")
 }
 
 test "a move ends the message even if it can't be saved" {

@@ -1,9 +1,9 @@
 // The tallies, and pouring lead. The slots keep their place, so that a press pours up to the ingot
 // that it was aimed at.
-import test_tabs { BoundingBox, BrowserTab, css, open_tab, wait }
+import test_tabs { BoundingBox, BrowserTab, css, open_tab, role, wait }
 import ../helpers {
-  Place, at_log, cut_short_link, drill, ingot, load, open_page, point_to, save_text,
-  three_plug_link, time_from, touch, twin,
+  Place, apology, at_log, bad_link_message, cut_short_link, drill, ingot, load, open_page, point_to,
+  save_text, three_plug_link, time_from, toss_on_a_guess, touch, twin,
 }
 
 with test_tabs
@@ -92,6 +92,27 @@ test "the press that clears a message pours its own weight" {
   expect tab.texts(css(".alert")).size == 1
   press_and_slip(tab, ingot(tab, slot_number, pounds))
   expect twin(tab) == [(slot_number, pounds)] and tab.texts(css(".alert")) == []
+}
+
+test "two messages leave their room when they go, and the next toss takes it back" {
+  set_time_limit(120s)
+  first_visit = open_page(window: (1366, 768), browser: "newcomer")
+  first_visit.click("Open")
+  tab = open_page(cut_short_link, save: "oops", window: (1366, 768))
+  expect tab.texts(role(:alert)) == [bad_link_message, apology]
+  [upper, lower] = tab.bounding_boxes(role(:alert)) else panic("there are two messages")
+  expect upper.y + upper.height <= lower.y
+  depth = depth_of_slots(tab)
+  load(tab, [(5, 7)])
+  expect tab.count(role(:alert)) == 0 and depth_of_slots(tab) == depth
+  toss_on_a_guess(tab)
+  for button in ["Skip to the result", "Next log", "Open"] { tab.click(button) }
+  expect depth_of_slots(tab) == depth_of_slots(first_visit) and depth_of_slots(tab) < depth
+}
+
+// How far down the page the slots are, however it's scrolled.
+fn depth_of_slots(tab: BrowserTab) -> F64 {
+  tab.bounding_box(css(".slots")).y - tab.bounding_box(css("html")).y
 }
 
 test "a press that adds one plug too many pours its own weight" {

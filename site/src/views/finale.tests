@@ -1,5 +1,7 @@
 import test_tabs { BrowserTab, css, open_tab, wait }
-import ../helpers { attribute, load, numbers, open_page, time_from, toss_on_a_guess, watch_toss }
+import ../helpers {
+  attribute, load, numbers, open_page, open_timed, time_from, toss_on_a_guess, watch_toss,
+}
 
 with test_tabs
 
@@ -48,6 +50,18 @@ test "the log keeps its secret until both have landed" {
   expect tab.is_visible("They turned as one!") and tab.count(css(".cheering")) == 1
   expect tab.is_visible("You found every pound of lead, with times from 2 pegs.")
   expect tab.texts(css("figcaption")) == ["The log: 7 lb in slot 5", "Your twin: 7 lb in slot 5"]
+}
+
+test "a Champion log can be won without a timing, and has no level to move up to" {
+  tab = open_timed("Champion", [])
+  load(tab, [(1, 7), (5, 1), (9, 6)])
+  toss_on_a_guess(tab)
+  tab.click("Skip to the result")
+  expect tab.texts(css(".summary p")) == [
+    "You found the lead without timing a single swing. The judges are suspicious.",
+    "You earned 10 points.",
+  ]
+  expect tab.texts(css(".result button")) == ["Next log", "Watch again"]
 }
 
 test "a wrong answer is shown beside the truth, with the peg that gives it away" {

@@ -1,6 +1,6 @@
-// The notebook's times, its count of the loadings that fit, and when it offers the hint.
-import test_tabs { css, open_tab }
-import ../helpers { drill, load, open_timed, time_from }
+// The notebook's times, its count of the loadings that fit, and the hint.
+import test_tabs { css, open_tab, role }
+import ../helpers { drill, load, open_page, open_timed, stored_save, time_from }
 
 with test_tabs
 
@@ -55,4 +55,23 @@ test "the hint isn't offered once every plug has been drilled" {
   expect tab.is_visible("Hint")
   drill(tab, 7)
   expect not tab.is_visible("Hint")
+}
+
+const hinted_entry = `{"results":[],"twin":[0,0,0,0,0,5,0,0,0],"timed":["a","c"],"is_hinted":true,"is_tossed":false,"order":"new_order","drilled":[5],"hint":6,"earned":[]}`
+
+test "a hint is saved with its slot" {
+  tab = open_timed("Amateur", ["A", "C"])
+  drill(tab, 6)
+  tab.click("Hint")
+  expect tab.is_visible("Hint: slot 7 has a plug") and tab.is_visible("Worth 6 points")
+  expect stored_save(tab) is some(text) and text.contains(`["amateur",` + hinted_entry + "]")
+}
+
+test "a save's hint is read back only if the save says that it was taken" {
+  (is_hinted, hints, worth) =
+    each((true, "Hint: slot 7 has a plug", "Worth 6 points"), (false, "", "Worth 7 points"))
+  entry = hinted_entry.replace(`"is_hinted":true`, "\"is_hinted\":{is_hinted}")
+  tab = open_page(save: `{"level":"amateur","levels":[["amateur",ENTRY]]}`.replace("ENTRY", entry))
+  expect tab.texts(css(".hint")).join("") == hints and tab.is_visible(worth)
+  expect tab.is_visible(role(:button, "Hint")) == not is_hinted
 }
