@@ -10,4 +10,7 @@ limits site
   only site/src/puzzle may use site/src/deck.card
   only site/src/views/swing may use site/src/game.original_body
 
+  // The save is written only for a move that the game has made.
+  only site/src/game may use site/src/save.make_moves
+
 ui site/

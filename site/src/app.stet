@@ -4,19 +4,21 @@ import ./double_press
 import ./game
 import ./points { Points }
 import ./puzzle { Level }
+import ./save
 import ./views/back
 import ./views/bench
 import ./views/finale
 import ./views/help
+import ./views/messages
 import ./views/notebook
 import ./views/plot
-import ./views/steady { Message, Steady }
+import ./views/steady { Steady }
 import ./views/swing
 import ./views/verdict
 import ./words
 
 // No handler, not even one that's added later, writes the save except by making a move.
-claim never uses Storage.set except [game.play_own]
+claim never uses Storage.set except [save.make_moves]
 
 view Page() {
   <div class="page" on.mount={double_press.listen()}>
@@ -36,26 +38,15 @@ view Page() {
       </tabs.Tabs>
       <help.HelpButton/>
     </header>
-    // The key takes back the room that a message has left, when there are no slots to move.
-    <Messages key={game.tossed_round is none}/>
+    // These are outside the stage, since the player's own log may have been tossed. The key takes
+    // back the room that a message has left, when there are no slots to move.
+    <messages.Messages key={game.tossed_round is none}/>
     <tabs.Panel id="levels" class="stage" aria-label={if game.is_friends_log { "A friend's log" }}>
       // The key starts the rig and the toss afresh for each log.
       <Stage key={game.log_key}/>
     </tabs.Panel>
     <dialog.ConfirmDialog/>
   </div>
-}
-
-// These are outside the stage, since the player's own log may have been tossed.
-view Messages() {
-  live about_link: Text? = if game.is_link_unplayable {
-    "That link isn't a log that can be played."
-  } else {
-    none
-  }
-
-  <Message text={@about_link}/>
-  <Message text={game.shown_replacement.map(words.replacement)}/>
 }
 
 view Stage() {

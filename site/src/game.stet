@@ -1,7 +1,6 @@
 // The state that the whole page shares. The round follows from the saved season, so a reload or a
 // second tab shows the same one, and doesn't give a second toss. A friend's log comes from the
 // address instead, and its round is kept only in this tab.
-import storage
 import ./address
 import ./caber { Body, Peg }
 import ./evidence { Evidence }
@@ -10,36 +9,22 @@ import ./link
 import ./loading { Pounds, Slot }
 import ./puzzle { Deal, Level }
 import ./round { Round }
-import ./season { Move, Replacement, Season }
+import ./save
+import ./season { Move }
 import ./sight { Sight }
 
-live saved = storage.slot("loaded-caber", Season())
-live progress = @saved.value.progress(@level)
-
-// What the next move would save over a text that can't be read. After a move that couldn't be
-// saved, the text is still there, but the season knows whether the player was told.
-live pending_replacement: Replacement? = if not @saved.is_unreadable or @saved.has_failed {
-  none
-} else if @saved.found is none {
-  :new_game
-} else {
-  :open_game
-}
-
-pub live shown_replacement = if @is_friends_log {
-  none
-} else {
-  @pending_replacement else @saved.value.untold
-}
-
-pub live level = @saved.value.level
+live progress = save.current.progress(@level)
+pub live level = save.current.level
 pub live log_number = @progress.log_number()
 pub live results = @progress.results
 pub live earned = @progress.earned
 
 live friends_puzzle = link.open(address.code)
 pub live is_friends_log = @friends_puzzle is not none
+
+// The page's two messages are shown over the player's own game, until their next move there.
 pub live is_link_unplayable = not address.code.is_empty() and not @is_friends_log
+pub live unread_save_message = if @is_friends_log { none } else { save.owed_message }
 
 // This differs for every log, whether it's the player's own or a friend's.
 pub live log_key = if @is_friends_log { address.code } else { "{@level.name} {@log_number}" }
@@ -110,10 +95,13 @@ pub fn toss() { play(:toss(@round.twin)) }
 
 pub fn go_on_to(chosen: Level) { play_own([:next_log, :choose_level(chosen)]) }
 
-// The move comes first, since it isn't made in sight of the player's own game.
 pub fn choose_level(chosen: Level) {
-  play_own([:choose_level(chosen)])
-  if @is_friends_log { leave_friends_log() }
+  if @is_friends_log {
+    leave_friends_log()
+    save.make_moves([:choose_level(chosen)], @dealt, seen_message: none)
+  } else {
+    play_own([:choose_level(chosen)])
+  }
 }
 
 pub fn leave_friends_log() { address.drop_code(can_go_back: true) }
@@ -122,14 +110,12 @@ fn play(move: Move) {
   if @is_friends_log { @friends_round = friend.after(@round, move) } else { play_own([move]) }
 }
 
-// The moves of one press are made on the newest save, which this tab may not have heard of.
+// Makes moves in sight of the player's own game, and so of its messages.
 fn play_own(moves: [Move]) {
+  dismiss_unplayable_link()
+  save.make_moves(moves, @dealt, seen_message: @unread_save_message)
+}
+
+fn dismiss_unplayable_link() {
   if @is_link_unplayable { address.drop_code(can_go_back: false) }
-  (seen, shown) = (@dealt, @shown_replacement)
-  @saved.read_again()
-  made = @pending_replacement
-  @saved.change(it => {
-    for move in moves { it.make(move, seen) }
-    it.note_replacement(made, shown)
-  })
 }

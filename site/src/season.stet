@@ -17,20 +17,21 @@ pub type Move =
   | next_log
   | choose_level(Level)
 
-// What takes the place of a save that can't be read: a new game, or the one that a tab already had.
-pub type Replacement = new_game | open_game
+// A save that can't be read gives way to a new game, or to the one that a tab already had open. The
+// player gets a different message for each.
+pub type UnreadSaveMessage = new_game | open_game
 
-// `untold` says that this game replaced such a save, until a move is made with that message
-// showing.
+// `owed_message` is there if this game took the place of such a save, and the player has yet to
+// make a move in sight of the message.
 pub type Season {
   pub readonly level: Level = :novice,
   levels: Map<Level, Progress> = Map(),
-  pub readonly untold: Replacement? = none,
+  pub readonly owed_message: UnreadSaveMessage? = none,
 }
   // This binds every method, including one that's added later, but not a plain function.
   claim every method { @may_follow(old self) }
 
-pub Season is Json
+pub Season is Json { owed_message as "untold" }
 
 pub fn Season.new() -> Season { Season {} }
 
@@ -84,13 +85,10 @@ pub fn Season.make(edit self, move: Move, seen: Deal) {
   }
 }
 
-// Goes with each move. `made` is the replacement that this move makes, and `shown` is the one whose
-// message the player could see as they made it.
-pub fn Season.note_replacement(edit self, made: Replacement?, shown: Replacement?) {
+pub fn Season.set_owed_message(edit self, message: UnreadSaveMessage?) {
   claim @level == old @level and identical(@levels, old @levels)
 
-  owed = made else @untold
-  @untold = if owed == shown { none } else { owed }
+  @owed_message = message
 }
 
 // `results` says whether each earlier log was won, and `earned` has the points for each that was

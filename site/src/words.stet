@@ -4,7 +4,7 @@ import ./evidence { Advice }
 import ./friend { Refusal }
 import ./loading { Loading, heaviest_plug }
 import ./points { Points, Prices, drill_price, least_worth }
-import ./season { Replacement }
+import ./season { UnreadSaveMessage }
 import ./toss { Ending }
 
 pub fn seconds(milliseconds: Size) -> Text {
@@ -125,8 +125,10 @@ pub fn refusal(why: Refusal) -> Text {
   }
 }
 
-pub fn replacement(game: Replacement) -> Text {
-  match game {
+pub const unplayable_link = "That link isn't a log that can be played."
+
+pub fn unread_save(message: UnreadSaveMessage) -> Text {
+  match message {
     :new_game => "Your saved game couldn't be read, so this is a new one."
     :open_game => "Your save has become unreadable, so the game that was open takes its place."
   }
