@@ -1,9 +1,9 @@
 // A log that a player has doctored for a friend. It has to be as fair as one that's dealt.
 import ./clue { Clue }
 import ./loading { Loading, lead_weight, plug_count }
+import ./move { Move, apply, leads_to }
 import ./puzzle { Puzzle }
 import ./round { Round }
-import ./season { Move }
 
 const most_plugs = 3
 
@@ -56,9 +56,9 @@ pub fn after(take round: Round, move: Move) -> Round {
   claim if old round.is_tossed {
     identical(result, old round)
   } else {
-    season.leads_to(move, old round, result)
+    leads_to(move, old round, result)
   }
 
-  if not round.is_tossed { season.apply(move, edit round) }
+  if not round.is_tossed { apply(move, edit round) }
   round
 }

@@ -7,10 +7,10 @@ import ./evidence { Evidence }
 import ./friend
 import ./link
 import ./loading { Pounds, Slot }
+import ./move { Move }
 import ./puzzle { Deal, Level }
 import ./round { Round }
 import ./save
-import ./season { Move }
 import ./sight { Sight }
 
 live progress = save.current.progress(@level)

@@ -1,8 +1,9 @@
 // Keeps the player's own game in the browser, and never replaces a save that can't be read without
 // owing them a message.
 import storage
+import ./move { Move }
 import ./puzzle { Deal }
-import ./season { Move, Season, UnreadSaveMessage }
+import ./season { Season, UnreadSaveMessage }
 
 live slot = storage.slot("loaded-caber", Season())
 
