@@ -26,7 +26,7 @@ pub Season is Json { owed_message as "untold" }
 pub fn Season.new() -> Season { Season {} }
 
 pub fn Season.progress(self, level: Level) -> Progress {
-  @levels.get(level) else Progress { order: :new_order }
+  @levels.get(level) else fresh_log_after([], [])
 }
 
 // In each level, a log that hasn't been tossed stays the current one, keeps its timings, its
@@ -83,6 +83,9 @@ pub fn Season.set_owed_message(edit self, message: UnreadSaveMessage?) {
 
 // `results` says whether each earlier log was won, and `earned` has the points for each that was
 // finished since there have been points. The rest is about the current log.
+//
+// These fields are written to the browser in this order. The hint takes two of them, since older
+// pages know only `is_hinted`. `keeping` writes both, and `hinted_slot` reads them.
 pub data Progress {
   results: List<Bool> = [],
   twin: Loading = loading.bare(),
@@ -92,12 +95,16 @@ pub data Progress {
   // A save that doesn't say was written before there was a new order.
   order: Order = :old_order,
   drilled: List<Slot> = [],
-  // A hinted save that doesn't name the slot was written before there was drilling.
   hint: Slot? = none,
   earned: List<Points> = [],
 }
 
 pub Progress is Json
+
+// The defaults are those of an untouched log, except for the order, whose default is for old saves.
+fn fresh_log_after(results: List<Bool>, earned: List<Points>) -> Progress {
+  Progress { results, earned, order: :new_order }
+}
 
 pub fn Progress.log_number(self) -> Int { @results.size + 1 }
 
@@ -134,14 +141,18 @@ pub fn Progress.resume(self, puzzle: Puzzle) -> Round {
   var round = Round(puzzle)
   for slot, pounds in @twin { round.set_plug(slot, pounds) }
   for peg in @timed { round.record_time(peg) }
-  if @is_hinted {
-    if @hint is some(slot) { round.give_hint(slot) }
-    round.ask_for_hint()  // This does nothing if the save has named the slot.
-  }
-
+  if @hinted_slot(puzzle) is some(slot) { round.give_hint(slot) }
   for slot in @drilled { round.drill(slot) }
   if @is_tossed { round.toss() }
   round
+}
+
+// A save from before there was drilling doesn't name the slot, and an edited one may name an empty
+// slot. Both get the hint that was given before drilling, which is the plug nearest the tip.
+fn Progress.hinted_slot(self, puzzle: Puzzle) -> Slot? {
+  if not @is_hinted { return none }
+  if @hint is some(slot) and puzzle.hidden[slot] > 0 { return slot }
+  Round(puzzle).undrilled_plug()
 }
 
 fn Progress.keeping(self, round: Round) -> Progress {
@@ -181,13 +192,7 @@ fn Progress.after(self, move: Move, puzzle: Puzzle) -> Progress {
   var round = @resume(puzzle)
   if round.is_tossed {
     if move is not :next_log { return self }
-    return Progress {
-      results: @results + [round.is_won()],
-      earned: @earned + [round.earned()],
-      order: :new_order,
-      drilled: [],
-      hint: none,
-    }
+    return fresh_log_after(@results + [round.is_won()], @earned + [round.earned()])
   }
 
   apply(move, edit round)
