@@ -5,9 +5,9 @@ limits site
   may connect to self
 
   // Before the toss, a view learns of the hidden plugs only from `game.sight`, or by swinging the log.
-  only site/src/game, site/src/season may use site/src/puzzle.deal, site/src/puzzle.Deal.new
+  only site/src/game, site/src/season may use site/src/dealer.deal, site/src/dealer.Deal.new
   only site/src/game may use site/src/link.open
-  only site/src/puzzle may use site/src/deck.card
+  only site/src/dealer may use site/src/deck.card, site/src/old_deal.draw
   only site/src/views/swing may use site/src/game.original_body
 
   // The save is written only for a move that the game has made.

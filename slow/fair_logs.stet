@@ -10,7 +10,8 @@ import io
 import parallel
 import sha256
 import /site/src/deck
-import /site/src/puzzle { Level }
+import /site/src/level { Level }
+import /site/src/puzzle
 
 // How many loadings are fair, and a digest of them in order.
 table pinned(level: Level) -> Str {

@@ -2,8 +2,8 @@ import widgets/dialog
 import widgets/tabs
 import ./double_press
 import ./game
+import ./level { Level }
 import ./points { Points }
-import ./puzzle { Level }
 import ./save
 import ./views/back
 import ./views/bench

@@ -4,8 +4,8 @@
 import codec
 import random
 import ./clue { Clue }
+import ./level { Level }
 import ./loading { Loading }
-import ./puzzle { Level }
 
 // A line has a clue's name, and then in base64 a bit for each of its loadings, set if that's fair.
 const listing: Str = embed "fair_logs.txt"

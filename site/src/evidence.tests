@@ -1,4 +1,5 @@
 import ./clue { Clue }
+import ./dealer
 
 const hidden: Loading = [0, 0, 0, 0, 0, 5, 4, 0, 0]
 
@@ -23,7 +24,7 @@ test "the advice leads from the first peg to the toss" {
 }
 
 test "a twin that keeps time isn't called right while another loading does too" {
-  dealt = puzzle.deal(:champion, 1, :new_order)
+  dealt = dealer.deal(:champion, 1, :new_order)
   evidence = Evidence(dealt, [Peg.b], [])
   expect evidence.suspects.size == 5
   expect evidence.suspects.all(twin => evidence.advice(twin) == :rule_out(4))
@@ -37,7 +38,7 @@ test "a twin that keeps time with the wrong number of plugs is sent back to the 
 }
 
 test "drillings rule loadings out and can settle a log, but the ring needs two timings" {
-  dealt = puzzle.deal(:champion, 1, :new_order)
+  dealt = dealer.deal(:champion, 1, :new_order)
   expect Evidence(dealt, [:a], []).advice(dealt.hidden) == :rule_out(3)
   expect Evidence(dealt, [:a], [8]).advice(dealt.hidden) == :rule_out(1)
   settled = Evidence(dealt, [:a], [8, 6])
@@ -45,7 +46,7 @@ test "drillings rule loadings out and can settle a log, but the ring needs two t
 }
 
 test "a drilling can ring a log that two timings left open" {
-  dealt = puzzle.deal(:novice, 17, :old_order)
+  dealt = dealer.deal(:novice, 17, :old_order)
   plugged = dealt.hidden.find_where(pounds => pounds > 0) else panic("it has a plug")
   expect Evidence(dealt, [:b, :e], []).located() is none
   expect Evidence(dealt, [:b, :e], [plugged]).located() == dealt.hidden

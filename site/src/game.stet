@@ -3,12 +3,13 @@
 // address instead, and its round is kept only in this tab.
 import ./address
 import ./caber { Body, Peg }
+import ./dealer { Deal }
 import ./evidence { Evidence }
 import ./friend
+import ./level { Level }
 import ./link
 import ./loading { Pounds, Slot }
 import ./move { Move }
-import ./puzzle { Deal, Level }
 import ./round { Round }
 import ./save
 import ./sight { Sight }

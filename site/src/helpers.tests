@@ -1,14 +1,17 @@
-// Steps and readings that the page tests share.
+// Steps and readings that the tests share.
 //
-// The times that those tests expect were worked out separately, from the pendulum formula. The
+// The times that the page tests expect were worked out separately, from the pendulum formula. The
 // first Novice log has 7 lb in slot 5, and the first Amateur log has 5 lb in slot 6 and 4 lb in
 // slot 7. The first Champion log has 7, 1 and 6 lb in slots 1, 5 and 9.
 import json
 import test_tabs { BoundingBox, BrowserTab, css, open_blank_tab, wait }
+import ./caber
 import ./clue { Clue }
+import ./dealer { Order }
+import ./level { Level }
 import ./loading { Loading }
-import ./puzzle { Level, Order }
 import ./season { Progress }
+import ./toss
 
 pub const one_plug_link = "/#7051ea41056"    // This hides 9 lb in slot 6.
 pub const two_plug_link = "/#082e0795fd5"    // This hides 4 lb in slot 1 and 8 lb in slot 5.
@@ -145,6 +148,16 @@ pub fn angle(tab: BrowserTab, side: Str) -> Text {
 pub fn toss_on_a_guess(tab: BrowserTab) {
   tab.click("Toss the caber")
   tab.click("Toss anyway")
+}
+
+// The least that a wrong answer parts from a log by, in inches.
+// This follows every rival through every frame, as the page would draw it.
+pub fn narrowest_parting(clue: Clue, hidden: Loading) -> F64 {
+  heave = toss.perfect_heave(caber.body_of(hidden))
+  own = toss.flight(caber.body_of(hidden), heave)
+  rivals = clue.loadings().filter(other => other != hidden)
+  gaps = rivals.map(rival => toss.widest_gap(own, toss.flight(caber.body_of(rival), heave)))
+  gaps.min() else panic("a clue allows more than one loading")
 }
 
 // The clue with the most lead in each level, and the two with the most that a friend can send.

@@ -1,6 +1,6 @@
 import ./clue { Clue }
+import ./level { Level }
 import ./loading { Loading }
-import ./puzzle { Level }
 
 const plot_sizes: List<(F64, F64)> = [
   (200.0, 176.0), (650.0, 176.0), (200.0, 260.0), (520.0, 450.0),

@@ -1,7 +1,7 @@
 // The moves, and what each does to a round, whether that's the player's own log or a friend's.
 import ./caber { Peg }
+import ./level { Level }
 import ./loading { Loading, Pounds, Slot, slot_count }
-import ./puzzle { Level }
 import ./round { Round }
 
 // All that a player can do. A toss names the twin that the player meant to toss.

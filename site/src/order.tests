@@ -1,7 +1,8 @@
 // The order of the logs as a player meets it, and saves from before there was one.
 import test_tabs { BrowserTab, css }
+import ./dealer
 import ./helpers { load, log_times, open_page, plugs_in, save_text, time_from, toss_on_a_guess }
-import ./puzzle { Level }
+import ./level { Level }
 import ./season { Progress }
 
 with test_tabs
@@ -12,7 +13,7 @@ const old_save = `{"level":"open","levels":[["open",{"results":[true,true,false,
 // Wins the log in play with the plugs that the new order has for it.
 fn win(tab: BrowserTab, level: Level, number: Int) {
   expect tab.has_text(css(".clue"), "Log {number} ")
-  load(tab, plugs_in(puzzle.deal(level, number, :new_order).hidden))
+  load(tab, plugs_in(dealer.deal(level, number, :new_order).hidden))
   toss_on_a_guess(tab)
   tab.click("Skip to the result")
   expect tab.is_visible("They turned as one!")
@@ -103,7 +104,7 @@ test "an old save's log is kept even if no move has been made on it" {
 }
 
 test "the new order's plugs for that number don't win an old save's log" {
-  twin = puzzle.deal(:open, 8, :new_order).hidden
+  twin = dealer.deal(:open, 8, :new_order).hidden
   tab = open_page(save: old_save.replace("0,6,0,0,0,0,0,0,0", twin.map(it => "{it}").join(",")))
   toss_on_a_guess(tab)
   tab.click("Skip to the result")

@@ -1,41 +1,13 @@
-// Dealing a log. The dealer is offered loadings, and uses one only if its pegs tell it apart from
-// every other loading that its clue allows, and its toss would show each of them up.
-import json { Json }
-import random
+// What makes a log fair. Its pegs have to tell it apart from every other loading that its clue
+// allows, and its toss has to show each of them up. No other log can be made into a puzzle.
 import ./caber { Peg }
 import ./clue { Clue }
-import ./deck
 import ./loading { Loading }
 import ./toss
 
 // Two times are told apart if they differ by this many milliseconds, which is easy to see on a
 // stopwatch that shows thousandths.
 const clear_difference = 10
-
-// A level's clue gives one of its `totals` as the weight of the lead, or keeps that secret if it
-// has none.
-pub table Level | title: Str | plugs: Int | totals: [Int] {
-  novice        | "Novice"   | 1          | []
-  amateur       | "Amateur"  | 2          | [7, 8, 9, 10, 11, 12, 13, 14, 15]
-  open          | "Open"     | 2          | []
-  champion      | "Champion" | 3          | [12, 13, 14, 15, 16, 17, 18, 19, 20, 21]
-}
-
-pub Level is Json
-
-pub fn Level.next(self) -> Level? { Level.all.get(Int(self) + 1) }
-
-pub fn Level.clues(self) -> List<Clue> {
-  claim every clue in result {
-    clue.plugs == @plugs
-      and if clue.lead is some(lead) { @totals.has(lead) } else { @totals.is_empty() }
-  }
-
-  claim result.all_distinct(clue => clue)
-
-  if @totals.is_empty() { return [Clue { plugs: @plugs }] }
-  @totals.map(lead => Clue { plugs: @plugs, lead })
-}
 
 pub type Puzzle { pub readonly clue: Clue, pub readonly hidden: Loading }
   claim @clue.allows(@hidden)
@@ -116,67 +88,4 @@ fn toss_shows_up(hidden: Loading, others: [Loading]) -> Bool {
     == every other in others { toss.part_ways(caber.body_of(hidden), caber.body_of(other)) }
 
   toss.parts_from_all(caber.body_of(hidden), others.map(caber.body_of))
-}
-
-// The new order goes through a level's deck. The old one drew each log by itself, and so repeated
-// some. It's kept for the logs that were in play when the order changed.
-pub type Order = old_order | new_order
-
-pub Order is Json
-
-// In each order, a level and a number always give the same log, so friends can compare notes.
-pub fn deal(level: Level, number: Int, order: Order) -> Puzzle {
-  claim result.clue.plugs == level.plugs and level.plugs > 0
-  claim if result.clue.lead is some(lead) {
-    level.totals.has(lead)
-  } else {
-    level.totals.is_empty()
-  }
-
-  match order {
-    :old_order => draw_at_random(level, number)
-    :new_order => take_from_deck(level, number)
-  }
-}
-
-fn take_from_deck(level: Level, number: Int) -> Puzzle {
-  claim result.clue == deck.card(level, number).clue
-  claim result.hidden == deck.card(level, number).loading()
-
-  card = deck.card(level, number)
-  first_fair(card.clue, [card.loading()]) else panic("only fair logs are listed")
-}
-
-fn draw_at_random(level: Level, number: Int) -> Puzzle {
-  var rng = random.stream(number, Int(level))
-  clue = Clue { plugs: level.plugs, lead: rng.choice(level.totals) }
-  var proposals = clue.loadings()
-  rng.shuffle(edit proposals)
-  first_fair(clue, proposals) else panic("every level's clues allow a fair loading")
-}
-
-// No log comes round again until every other in its level's deck has been dealt, and then it does.
-pub proof fn no_log_repeats_early(level: Level, one: Int, other: Int) {
-  claim if deal(level, one, :new_order) returns first {
-    if deal(level, other, :new_order) returns second {
-      (first.hidden == second.hidden) == ((one - other).floor_mod(deck.size(level)) == 0)
-    }
-  }
-
-  deck.cards_come_round(level, one, other)
-}
-
-// A log with its place in its level, so that nothing can be played or scored against the wrong one.
-pub type Deal {
-  pub readonly level: Level,
-  pub readonly number: Int,
-  pub readonly order: Order,
-  pub readonly puzzle: Puzzle,
-}
-  claim identical(@puzzle, deal(@level, @number, @order))
-
-pub fn Deal.new(level: Level, number: Int, order: Order) -> Deal {
-  claim result.level == level and result.number == number and result.order == order
-
-  Deal { level, number, order, puzzle: deal(level, number, order) }
 }

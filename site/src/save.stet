@@ -1,8 +1,8 @@
 // Keeps the player's own game in the browser, and never replaces a save that can't be read without
 // owing them a message.
 import storage
+import ./dealer { Deal }
 import ./move { Move }
-import ./puzzle { Deal }
 import ./season { Season, UnreadSaveMessage }
 
 live slot = storage.slot("loaded-caber", Season())

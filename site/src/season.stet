@@ -1,10 +1,12 @@
 // What's saved in the browser: the level that's showing, and how far the player is in each.
 import json { Json }
 import ./caber { Peg }
+import ./dealer { Deal, Order }
+import ./level { Level }
 import ./loading { Loading, Slot }
 import ./move { Move, apply, leads_to }
 import ./points { Points }
-import ./puzzle { Deal, Level, Order, Puzzle }
+import ./puzzle { Puzzle }
 import ./round { Round }
 
 // A save that can't be read gives way to a new game, or to the one that a tab already had open. The
@@ -35,7 +37,7 @@ pub fn Season.progress(self, level: Level) -> Progress {
 pub spec fn Season.may_follow(self, earlier: Season) -> Bool {
   every level in Level.all {
     (was, now) = (earlier.progress(level), @progress(level))
-    dealt = puzzle.deal(level, was.results.size + 1, was.order)
+    dealt = dealer.deal(level, was.results.size + 1, was.order)
     round = was.resume(dealt)
     if round.is_tossed {
       now == was

@@ -3,7 +3,7 @@ import ./loading { Pounds, Slot }
 type Step = pour(Slot, Pounds) | time(Peg) | drill(Slot) | ask | toss
 
 // Log 1 is the same in both orders.
-const dealt = puzzle.deal(:novice, 1, :new_order)
+const dealt = dealer.deal(:novice, 1, :new_order)
 const untouched = Progress { order: :old_order }
 
 test "a round that's saved after any moves is resumed just as it was" (moves: List<Step>) {

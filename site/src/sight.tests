@@ -1,7 +1,8 @@
 // No claim says what a view draws, so these play two logs side by side, and compare the pages.
 import test_tabs { BrowserTab, css, wait }
+import ./dealer
 import ./helpers { at_log, drill, load, open_page, plugs_in, save_text }
-import ./puzzle { Level }
+import ./level { Level }
 
 with test_tabs
 
@@ -58,8 +59,8 @@ test "two logs with the same clue, times, drillings and hint look alike until an
 
   // The twin gets the first log's plugs, so it's right in one tab and wrong in the other.
   (these, those) = (
-    puzzle.deal(pair.level, first, :old_order).hidden,
-    puzzle.deal(pair.level, second, :old_order).hidden,
+    dealer.deal(pair.level, first, :old_order).hidden,
+    dealer.deal(pair.level, second, :old_order).hidden,
   )
 
   for tab in [one, other] { load(tab, plugs_in(these)) }

@@ -4,7 +4,7 @@ import ./helpers {
   apology, at_log, clue, cut_short_link, load, one_plug_link, open_page, save_text, save_with_twin,
   stored_save, three_plug_link, unread_text, write_save,
 }
-import ./puzzle { Level }
+import ./level { Level }
 
 with test_tabs
 

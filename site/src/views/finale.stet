@@ -2,7 +2,7 @@
 import icons { Icon }
 import ../caber
 import ../game
-import ../puzzle { Level }
+import ../level { Level }
 import ../round { Round }
 import ../toss
 import ./back
