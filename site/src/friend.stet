@@ -2,13 +2,13 @@
 import ./clue { Clue }
 import ./loading { Loading, lead_weight, plug_count }
 import ./move { Move, apply, leads_to }
-import ./puzzle { Puzzle }
+import ./puzzle { Flaw, Puzzle }
 import ./round { Round }
 
 const most_plugs = 3
 
-// Why a twin can't be sent. Either of the last two would be unfair to the friend.
-pub type Refusal = wrong_number_of_plugs | swings_like(Loading) | tumbles_like_another
+// Why a twin can't be sent.
+pub type Refusal = wrong_number_of_plugs | unfair(Flaw)
 
 // One plug's weight is kept secret, since it would leave only the slot to find.
 pub fn clue_for(hidden: Loading) -> Clue {
@@ -39,8 +39,7 @@ pub fn doctor(hidden: Loading) -> Puzzle {
 
   clue = clue_for(hidden)
   if not 1 <= clue.plugs <= most_plugs { fail Refusal.wrong_number_of_plugs }
-  if puzzle.lookalike(clue, hidden) is some(other) { fail Refusal.swings_like(other) }
-  puzzle.first_fair(clue, [hidden]) else fail Refusal.tumbles_like_another
+  Puzzle(clue, hidden) catch flaw { fail Refusal.unfair(flaw) }
 }
 
 // A round that was kept from some other link is no part of this log.

@@ -21,11 +21,11 @@ test "a twin that swings just like another loading can't be sent" {
   twin: Loading = [5, 0, 0, 0, 5, 5, 0, 0, 0]
   double: Loading = [2, 5, 0, 0, 0, 8, 0, 0, 0]
   expect caber.body_of(twin) == caber.body_of(double)
-  expect doctor(twin) fails Refusal.swings_like([2, 5, 0, 0, 0, 8, 0, 0, 0])
+  expect doctor(twin) fails Refusal.unfair(:swings_like([2, 5, 0, 0, 0, 8, 0, 0, 0]))
 }
 
 test "a twin can be sent if every wrong answer parts from it by two feet, and not if one falls short" {
   // puzzle.tests measures these at 24.032 and 23.998 inches.
   expect doctor([0, 0, 0, 0, 0, 7, 8, 5, 0]).clue == Clue { plugs: 3, lead: 20 }
-  expect doctor([2, 0, 0, 0, 2, 0, 0, 0, 8]) fails Refusal.tumbles_like_another
+  expect doctor([2, 0, 0, 0, 2, 0, 0, 0, 8]) fails Refusal.unfair(:tumbles_like_another)
 }

@@ -46,17 +46,17 @@ fn are_told_apart(one: Loading, other: Loading) -> Bool {
   Peg.all.any(peg => (caber.time(one, peg) - caber.time(other, peg)).abs() >= clear_difference)
 }
 
-// Another loading that the clue allows, and that no peg tells from this one.
-pub fn lookalike(clue: Clue, hidden: Loading) -> Loading? {
-  claim if result is some(other) {
-    clue.allows(other) and other != hidden and not differ_clearly(hidden, other)
-  } else {
-    every other: Loading {
-      if clue.allows(other) and other != hidden { differ_clearly(hidden, other) }
-    }
-  }
+// Why a log is unfair, given the other loadings that its clue allows.
+pub type Flaw = swings_like(Loading) | tumbles_like_another
 
-  clue.loadings().first_where(other => other != hidden and not are_told_apart(hidden, other))
+// Fails with the log's flaw, if it has one.
+pub fn Puzzle.new(clue: Clue, hidden: Loading) -> Puzzle {
+  require clue.allows(hidden)
+  claim succeeds == is_fair(clue, hidden)
+  claim if succeeds { result.clue == clue and result.hidden == hidden }
+
+  if find_flaw(clue, clue.loadings(), hidden) is some(flaw) { fail flaw }
+  Puzzle { clue, hidden }
 }
 
 // Makes a puzzle of the first of the proposals that's fair.
@@ -70,17 +70,31 @@ pub fn first_fair(clue: Clue, proposals: [Loading]) -> Puzzle? {
   }
 
   allowed = clue.loadings()
-  hidden = try proposals.first_where(proposal => passes_checks(clue, allowed, proposal))
+  hidden = try proposals.first_where(
+    proposal => clue.allows(proposal) and find_flaw(clue, allowed, proposal) is none
+  )
   Puzzle { clue, hidden }
 }
 
-fn passes_checks(clue: Clue, allowed: [Loading], hidden: Loading) -> Bool {
+// The caller lists the allowed loadings, so that it can try many logs against one list.
+fn find_flaw(clue: Clue, allowed: [Loading], hidden: Loading) -> Flaw? {
   proved require every other: Loading { allowed.has(other) == clue.allows(other) }
-  claim result == is_fair(clue, hidden)
+  claim if clue.allows(hidden) { (result is none) == is_fair(clue, hidden) }
+  claim if result is some(:swings_like(other)) {
+    clue.allows(other) and other != hidden and not differ_clearly(hidden, other)
+  } else {
+    every other: Loading {
+      if clue.allows(other) and other != hidden { differ_clearly(hidden, other) }
+    }
+  }
 
-  if not clue.allows(hidden) { return false }
-  if not allowed.all(other => other == hidden or are_told_apart(hidden, other)) { return false }
-  toss_shows_up(hidden, allowed.filter(other => other != hidden))
+  if allowed.first_where(other => other != hidden and not are_told_apart(hidden, other))
+      is some(alike) {
+    return :swings_like(alike)
+  }
+
+  if toss_shows_up(hidden, allowed.filter(other => other != hidden)) { return none }
+  :tumbles_like_another
 }
 
 fn toss_shows_up(hidden: Loading, others: [Loading]) -> Bool {

@@ -120,8 +120,8 @@ pub fn refusal(why: Refusal) -> Text {
   remedy = "Move a plug or change its weight, and try again."
   match why {
     :wrong_number_of_plugs => "A twin needs one to three plugs to be sent."
-    :swings_like(other) => "The pegs can't clearly tell it from a log with {loading_text(other)}, so your friend would have to guess. {remedy}"
-    :tumbles_like_another => "A wrong answer would tumble within two feet of it, so the toss wouldn't show your friend that they'd lost. {remedy}"
+    :unfair(:swings_like(other)) => "The pegs can't clearly tell it from a log with {loading_text(other)}, so your friend would have to guess. {remedy}"
+    :unfair(:tumbles_like_another) => "A wrong answer would tumble within two feet of it, so the toss wouldn't show your friend that they'd lost. {remedy}"
   }
 }
 
