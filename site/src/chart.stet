@@ -13,7 +13,7 @@ pub fn point_of(loading: Loading) -> Point {
 pub data Frame { low: Point, high: Point }
 
 // The smallest frame that holds some points.
-pub fn Frame.around(points: [Point]) -> Frame {
+fn Frame.around(points: [Point]) -> Frame {
   require not points.is_empty()
 
   var frame = Frame { low: points[0], high: points[0] }
@@ -21,7 +21,7 @@ pub fn Frame.around(points: [Point]) -> Frame {
   frame
 }
 
-pub fn Frame.including(self, point: Point) -> Frame {
+fn Frame.including(self, point: Point) -> Frame {
   Frame {
     low: Point {
       balance: min(@low.balance, point.balance),
@@ -34,7 +34,7 @@ pub fn Frame.including(self, point: Point) -> Frame {
   }
 }
 
-pub fn Frame.center(self) -> Point {
+fn Frame.center(self) -> Point {
   Point {
     balance: (@low.balance + @high.balance) / 2.0,
     spread: (@low.spread + @high.spread) / 2.0,
@@ -42,13 +42,31 @@ pub fn Frame.center(self) -> Point {
 }
 
 // A frame that's `scale` times the size of this one.
-pub fn Frame.resized(self, scale: F64, center: Point) -> Frame {
+fn Frame.resized(self, scale: F64, center: Point) -> Frame {
   across = (@high.balance - @low.balance) * scale / 2.0
   up = (@high.spread - @low.spread) * scale / 2.0
   Frame {
     low: Point { balance: center.balance - across, spread: center.spread - up },
     high: Point { balance: center.balance + across, spread: center.spread + up },
   }
+}
+
+// The chart is fitted to the loadings that the clue allows and to an empty twin, so it gives
+// nothing away.
+pub fn Frame.allowing(loadings: [Loading]) -> Frame {
+  Frame.around(loadings.map(point_of)).including(point_of(loading.bare()))
+}
+
+// The whole view leaves a margin for the labels.
+const whole_scale = 1.2
+const close_up_scale = 0.25
+
+// What the plot shows of this frame, once it's been stretched to hold the twin: all of it, or else
+// a close-up around some point.
+pub fn Frame.in_view(self, twin: Point, close_up_on: Point?) -> Frame {
+  whole = @including(twin)
+  if close_up_on is some(center) { return whole.resized(close_up_scale, center) }
+  whole.resized(whole_scale, whole.center())
 }
 
 pub fn Frame.nearest(self, point: Point) -> Point {

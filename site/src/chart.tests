@@ -36,5 +36,20 @@ test "a frame puts the butt's side on the right, and a wider spread higher" {
   expect close.x(100.0) == 100.0 and close.y(57.5) == 0.0
 }
 
+test "the whole view has a margin around the twin too, and the close-up is a quarter as wide" {
+  frame =
+    Frame.around([Point { balance: 100.0, spread: 50.0 }, Point { balance: 110.0, spread: 60.0 }])
+  twin = Point { balance: 120.0, spread: 55.0 }
+  expect frame.in_view(twin, none) == Frame {
+    low: Point { balance: 98.0, spread: 49.0 },
+    high: Point { balance: 122.0, spread: 61.0 },
+  }
+
+  expect frame.in_view(twin, Point { balance: 105.0, spread: 52.0 }) == Frame {
+    low: Point { balance: 102.5, spread: 50.75 },
+    high: Point { balance: 107.5, spread: 53.25 },
+  }
+}
+
 expect ticks(91.0, 116.0) == [95.0, 100.0, 105.0, 110.0, 115.0]
 expect ticks(51.2, 53.0) == [51.5, 52.0, 52.5, 53.0]

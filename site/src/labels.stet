@@ -9,7 +9,32 @@ import ./sight { Timing }
 // These are in pixels. The width is for a window of 320, and the height is from plot.css.
 const least_plot_width = 200.0
 const least_plot_height = 176.0
-const name_offset = 23.0
+const spare = 1.0
+
+// views/plot.stet draws each mark at this radius. Its `room` is the radius that's kept clear, which
+// also covers the outline that plot.css gives it.
+pub table Mark | radius: F64 | room: F64 {
+  dot          | 6.0         | 7.0
+  ring         | 10.0        | 12.0
+  letter       | 9.0         | 10.0
+}
+
+// The names that are drawn beside the marks. Text can't be measured here, so these sizes allow for
+// the words in plot.css's bold 12-pixel type, with their halo. views/plot.tests checks the fit.
+pub table Name | words: Str          | half_width: F64 {
+  twin         | "twin"              | 18.0
+  distant_twin | "twin, further off" | 60.0
+  log          | "log"               | 14.0
+}
+
+pub const name_half_height = 10.0
+
+// A name this far above or below a mark clears even the ring, which is the largest.
+const name_offset = Mark.ring.room + name_half_height + spare
+
+pub fn twin_name(is_away: Bool) -> Name {
+  if is_away { :distant_twin } else { :twin }
+}
 
 // A box that's tied to a place on the plot, which `x` and `y` give as percentages. The rest is in
 // pixels, and the box's center is `shift` to the right of that place and `drop` below it.
@@ -33,9 +58,9 @@ fn disc(frame: Frame, point: Point, radius: F64) -> Spot {
 
 // The places where a mark's name could go, best first: above or below it, beside it, and then in
 // one of two rows beyond the other mark. The plot is high enough for those rows on one side.
-fn Spot.places_for_name(self, other: Spot, usual_drop: F64, half_width: F64) -> List<Spot> {
-  name = Spot { ..self, half_width, half_height: 10.0 }
-  aside = half_width + @half_width + 1.0
+fn Spot.places_for_name(self, other: Spot, usual_drop: F64, text: Name) -> List<Spot> {
+  name = Spot { ..self, half_width: text.half_width, half_height: name_half_height }
+  aside = name.half_width + @half_width + spare
   var places = [usual_drop, -usual_drop].map(drop => Spot { ..name, drop })
   for shift in [aside, -aside] { places.push(Spot { ..name, shift }) }
   for rows in [1.0, 2.0] {
@@ -49,7 +74,7 @@ fn Spot.places_for_name(self, other: Spot, usual_drop: F64, half_width: F64) -> 
 // Moves a box in from the plot's edges, with a pixel to spare.
 fn Spot.on_plot(self) -> Spot {
   (left, top) = (@x * least_plot_width / 100.0, @y * least_plot_height / 100.0)
-  (across, down) = (@half_width + 1.0, @half_height + 1.0)
+  (across, down) = (@half_width + spare, @half_height + spare)
   Spot {
     ..self,
     shift: @shift.clamp(across - left, least_plot_width - across - left),
@@ -81,7 +106,7 @@ fn Spot.is_clear_of(self, others: [Spot]) -> Bool {
 // There's a letter for each timing, unless its curve is out of view.
 pub data Labels { twin: Spot, log: Spot?, letters: Map<Peg, Spot> }
 
-// `is_twin_away` says that the twin has its longer name.
+// `is_twin_away` says that the twin is out of view, and so has its longer name.
 pub fn Labels.new(
   frame: Frame,
   twin: Point,
@@ -89,17 +114,16 @@ pub fn Labels.new(
   log: Point?,
   timings: [Timing],
 ) -> Labels {
-  dot = disc(frame, twin, 7.0)
-  ring = log.map(point => disc(frame, point, 12.0))
-  twin_places =
-    dot.places_for_name(ring else dot, -name_offset, if is_twin_away { 60.0 } else { 18.0 })
+  dot = disc(frame, twin, Mark.dot.room)
+  ring = log.map(point => disc(frame, point, Mark.ring.room))
+  twin_places = dot.places_for_name(ring else dot, -name_offset, twin_name(is_twin_away))
   var labels = Labels { twin: twin_places[0], log: none, letters: Map() }
   var taken: List<Spot> = [dot]
   if ring is some(mark) {
-    (twin_name, log_name) = best_pair(twin_places, mark.places_for_name(dot, name_offset, 14.0))
-    labels.twin = twin_name
-    labels.log = log_name
-    taken.extend([mark, log_name])
+    (twin_place, log_place) = best_pair(twin_places, mark.places_for_name(dot, name_offset, :log))
+    labels.twin = twin_place
+    labels.log = log_place
+    taken.extend([mark, log_place])
   }
 
   taken.push(labels.twin)
@@ -141,7 +165,7 @@ table usual_share(peg: Peg) -> F64 {
 fn place_letter(frame: Frame, timing: Timing, taken: [Spot]) -> Spot? {
   on_curve = chart.curve(timing.peg, timing.time, frame)
     .filter(point => frame.shows(point))
-    .map(point => disc(frame, point, 10.0))
+    .map(point => disc(frame, point, Mark.letter.room))
   usual =
     try on_curve.get((usual_share(timing.peg) * F64(on_curve.size - 1)).to_int_clamped(low: 0))
   on_curve.filter(spot => spot.is_clear_of(taken)).min_by(spot => spot.distance(usual))

@@ -41,14 +41,13 @@ test "with six curves and a twin that's one slot out, every label has a place of
   set_time_limit(120s)
   for clue in each(Level.all.map(level => level.clues()) + [friends_clues(2), friends_clues(3)]) {
     allowed = clue.loadings()
-    around = Frame.around(allowed.map(chart.point_of)).including(chart.point_of(loading.bare()))
+    around = Frame.allowing(allowed)
     for i in 0..allowed.size by 13 {
       var guess = copy allowed[i]
       guess[i % 9] = i % 10
       twin = chart.point_of(guess)
-      whole = around.including(twin)
-      expect_apart(whole.resized(1.2, whole.center()), twin, allowed[i])
-      expect_apart(whole.resized(0.25, chart.point_of(allowed[i])), twin, allowed[i])
+      expect_apart(around.in_view(twin, none), twin, allowed[i])
+      expect_apart(around.in_view(twin, chart.point_of(allowed[i])), twin, allowed[i])
     }
   }
 }

@@ -2,6 +2,7 @@
 
 .key { margin: 0 0 0.5rem; color: var(--muted-foreground); font-size: 0.75rem }
 
+/* labels.stet counts on the plot being at least 11rem high. */
 .axes {
   flex: 1;
   display: grid;
@@ -20,6 +21,7 @@
 .tick { fill: var(--muted-foreground); font-size: 11px; font-weight: 400 }
 .left { text-anchor: end }
 
+/* The tables in labels.stet keep room for these outlines and this type, so change them together. */
 .marker, .label { overflow: visible }
 text { font-size: 11px; font-weight: 700; text-anchor: middle }
 polyline { fill: none; stroke: currentColor; vector-effect: non-scaling-stroke }

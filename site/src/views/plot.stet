@@ -3,24 +3,19 @@
 import ../caber { Peg }
 import ../chart { Frame, Point }
 import ../game
-import ../labels { Labels, Spot }
+import ../labels { Labels, Mark, Name, Spot }
 import ../loading { Slot, slot_count }
 
-// The view is fitted to what the clue allows, so it gives nothing away.
-live allowed_frame =
-  Frame.around(game.allowed.map(chart.point_of)).including(chart.point_of(loading.bare()))
+// This is kept while lead is poured, since it goes through every loading that the clue allows.
+live allowed_frame = Frame.allowing(game.allowed)
 
 pub view ChartPanel() {
   var wants_close_up = false
   live twin = chart.point_of(game.sight.twin)
-  live whole = @allowed_frame.including(@twin)
   live crossing = game.sight.located.map(chart.point_of)
-  live is_close = @wants_close_up and @crossing is not none
-  live frame = if @wants_close_up and @crossing is some(crossing) {
-    @whole.resized(0.25, crossing)
-  } else {
-    @whole.resized(1.2, @whole.center())
-  }
+  live close_up_on = if @wants_close_up { @crossing } else { none }
+  live is_close = @close_up_on is not none
+  live frame = @allowed_frame.in_view(@twin, @close_up_on)
 
   // In a close-up the twin may be out of view, and then it waits at the nearest edge.
   live dot = @frame.nearest(@twin)
@@ -67,7 +62,7 @@ pub view ChartPanel() {
           }
           if @crossing is some(crossing) {
             <Marker point={crossing} frame={@frame}>
-              <circle class="crossing" r="10"/>
+              <circle class="crossing" r={Mark.ring.radius}/>
             </Marker>
           }
           <g class="trails">
@@ -77,7 +72,7 @@ pub view ChartPanel() {
           </g>
         </svg>
         if @layout.log is some(spot) {
-          <Label spot={spot}><text class="crossing-name" dy="4">"log"</text></Label>
+          <Label spot={spot}><text class="crossing-name" dy="4">{Name.log.words}</text></Label>
         }
         <TwinDot point={@dot} frame={@frame} is_away={@is_away} name={@layout.twin}/>
       </svg>
@@ -130,7 +125,7 @@ view Curve(peg: Peg, time: Int, frame: Frame, letter: Spot?) {
   <g class="curve peg-{peg.name}">
     <Line points={chart.curve(peg, time, frame)} frame={frame}/>
     if letter is some(spot) {
-      <Label spot={spot}><circle r="9"/><text dy="4">{peg.letter}</text></Label>
+      <Label spot={spot}><circle r={Mark.letter.radius}/><text dy="4">{peg.letter}</text></Label>
     }
   </g>
 }
@@ -162,11 +157,7 @@ view Trail(slot: Slot, frame: Frame) {
 
 view TwinDot(point: Point, frame: Frame, is_away: Bool, name: Spot) {
   <g class="twin-dot" class.away={is_away}>
-    <Marker point={point} frame={frame}><circle r="6"/></Marker>
-    <Label spot={name}>
-      <text dy="4">
-        if is_away { "twin, further off" } else { "twin" }
-      </text>
-    </Label>
+    <Marker point={point} frame={frame}><circle r={Mark.dot.radius}/></Marker>
+    <Label spot={name}><text dy="4">{labels.twin_name(is_away).words}</text></Label>
   </g>
 }

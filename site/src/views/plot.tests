@@ -1,5 +1,6 @@
 import test_tabs { BrowserTab, css, open_tab }
-import ../helpers { attribute, load, number, open_page, three_plug_link, time_from }
+import ../helpers { attribute, load, number, open_page, open_timed, three_plug_link, time_from }
+import ../labels { name_half_height }
 
 with test_tabs
 
@@ -100,6 +101,26 @@ fn expect_apart(tab: BrowserTab, count: Int) {
   boxes = tab.bounding_boxes(css(".crossing, .crossing-name, .twin-dot text, .curve circle"))
   expect boxes.size == count
   for i, box in boxes { expect not boxes[..i].any(other => box.overlaps(other)) }
+}
+
+test "each mark and name is drawn within the room that the layout keeps for it" {
+  set_time_limit(120s)
+  tab = open_timed("Novice", ["A", "C"])
+  marks = [(".twin-dot circle", Mark.dot), (".crossing", Mark.ring), (".curve circle", Mark.letter)]
+  for (selector, mark) in marks { expect_within(tab, selector, mark.room, mark.room) }
+  expect_within(tab, ".crossing-name", Name.log.half_width, name_half_height)
+  expect_within(tab, ".twin-dot text", Name.twin.half_width, name_half_height)
+  tab.click("Close up")
+  expect tab.texts(css(".twin-dot")) == ["twin, further off"]
+  expect_within(tab, ".twin-dot text", Name.distant_twin.half_width, name_half_height)
+}
+
+fn expect_within(tab: BrowserTab, selector: Str, half_width: F64, half_height: F64) {
+  boxes = tab.bounding_boxes(css(selector))
+  expect not boxes.is_empty()
+  for box in boxes {
+    expect box.width <= 2.0 * half_width and box.height <= 2.0 * half_height
+  }
 }
 
 // The plot is inside the chart's panel, and the words and the axes' numbers are all outside it.
