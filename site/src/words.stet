@@ -68,19 +68,22 @@ pub fn suspects(left: Int, allowed: Int, timings: Int, drillings: Int) -> Text {
     return "The clue allows {all} loadings. Each timing rules some out."
   }
 
-  facts = if drillings == 0 {
-    "times"
-  } else if timings == 0 {
-    "drillings"
-  } else {
-    "times and drillings"
-  }
+  facts = if drillings == 0 { "times" } else if timings == 0 { "drillings" } else { both_facts }
 
   if left == 1 {
     return "Only 1 of the {all} allowed loadings fits the log's {facts}."
   }
 
-  "{left.with_commas()} of the {all} allowed loadings fit the log's {facts}. Try another peg."
+  several_suspects(left, allowed, facts)
+}
+
+// The notebook keeps room for this. No more than all of the loadings can fit.
+pub fn longest_suspects(allowed: Int) -> Text { several_suspects(allowed, allowed, both_facts) }
+
+const both_facts = "times and drillings"
+
+fn several_suspects(left: Int, allowed: Int, facts: Str) -> Text {
+  "{left.with_commas()} of the {allowed.with_commas()} allowed loadings fit the log's {facts}. Try another peg."
 }
 
 pub fn advice_text(advice: Advice, drillings: Int) -> Text {
@@ -88,11 +91,10 @@ pub fn advice_text(advice: Advice, drillings: Int) -> Text {
   match advice {
     :time_a_peg => "Start by hanging the log from a peg. Its time will draw a curve on the chart."
     :time_another_peg => "Time it from another peg. The log is where the curves cross."
-    :steer(balance, spread) => {
-      along = comparison(balance, "nearer the butt", "nearer the tip")
-      across = comparison(spread, "wider", "narrower")
-      "Steer the twin into the ring, until its times are in step. The log's balance point is {along}, and its spread is {across}."
-    }
+    :steer(balance, spread) => steering(
+      comparison(balance, "nearer the butt", "nearer the tip"),
+      comparison(spread, "wider", "narrower"),
+    )
     :mind_the_clue =>
       "Your twin keeps time, but its plugs don't fit the clue. Another loading does both."
     :rule_out(others) => "Your twin {also}keeps time so far, like {others.with_noun("other loading", "other loadings")}. Another peg could settle it."
@@ -100,7 +102,15 @@ pub fn advice_text(advice: Advice, drillings: Int) -> Text {
   }
 }
 
-pub fn longest_advice() -> Text { advice_text(:steer(10.0, -10.0), 0) }
+// The verdict keeps room for this. It has the longer word for each direction, and two figures
+// before each point, since no twin is a hundred inches out.
+pub fn longest_advice() -> Text {
+  steering("10.00 inches nearer the butt", "10.00 inches narrower")
+}
+
+fn steering(along: Str, across: Str) -> Text {
+  "Steer the twin into the ring, until its times are in step. The log's balance point is {along}, and its spread is {across}."
+}
 
 fn comparison(inches: F64, more: Str, less: Str) -> Text {
   if inches.abs() < 0.005 { return "about the same" }

@@ -65,7 +65,7 @@ pub view NotebookPanel() {
     </data_table.Table>
     <drill.Drillings/>
     <p class="suspects">
-      <Steady longest={words.suspects(game.allowed.size, game.allowed.size, 1, 1)}>
+      <Steady longest={words.longest_suspects(game.allowed.size)}>
         {words.suspects(
           game.sight.suspects, game.allowed.size, game.sight.timings.size, game.sight.findings.size,
         )}
