@@ -39,11 +39,10 @@ fn hear_click(click: MouseEvent) {
   }
 }
 
-// The pegs and the bench stay under the pointer, so quick presses on them all count. A click
-// outside a dialog has the dialog as its target, and may close it.
+// A button that leaves the screen as it is can say `data-quick-presses`, and then every press on it
+// counts. A click outside a dialog has the dialog as its target, and may close it.
 fn is_guarded(target: Element) -> Bool {
-  target.closest("button:not(.pegs *, .slots *, .bench > header *)") is not none
-    or target.matches("dialog")
+  target.closest("button:not([data-quick-presses])") is not none or target.matches("dialog")
 }
 
 action await_second_half(click: MouseEvent) {

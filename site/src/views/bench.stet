@@ -1,4 +1,5 @@
-// The bench, where the player pours lead into the twin's slots.
+// The bench, where the player pours lead into the twin's slots. Its buttons stay under the pointer,
+// so `data-quick-presses` tells double_press.stet to let every press on them count.
 import icons { Icon }
 import ../caber
 import ../game
@@ -29,6 +30,7 @@ pub view BenchPanel() {
         }
         <button
           class="ghost small"
+          data-quick-presses
           disabled={@plugs == game.sight.drilled_plugs()}
           on.click={game.empty_twin()}
         >
@@ -82,6 +84,7 @@ view SlotColumn(slot: Slot, pounds: Pounds) {
     <button
       class="plain hole"
       class.plugged={pounds > 0}
+      data-quick-presses
       tabindex="-1"
       disabled={@is_locked}
       aria-label={if pounds == 0 { "Plug slot {@number}" } else { "Unplug slot {@number}" }}

@@ -66,6 +66,8 @@ pub view SwingPanel() {
   </section>
 }
 
+// The pegs stay under the pointer, so `data-quick-presses` tells double_press.stet to let every
+// press on them count.
 view PegPicker(hung: Peg?, on.pick: Peg) {
   <div
     class="pegs"
@@ -78,6 +80,7 @@ view PegPicker(hung: Peg?, on.pick: Peg) {
       <button
         class="plain peg-{peg.name}"
         class.timed={game.sight.has_timed(peg)}
+        data-quick-presses
         style.left="{F64(peg.position + 4) / 2.0}%"
         aria-label="Hang from peg {peg.letter}"
         aria-describedby={if game.prices is not none { "peg-price" }}
