@@ -96,6 +96,7 @@ pub fn toss() { play(:toss(@round.twin)) }
 
 pub fn go_on_to(chosen: Level) { play_own([:next_log, :choose_level(chosen)]) }
 
+// No message is in sight on a friend's log, so choosing a level from there clears none.
 pub fn choose_level(chosen: Level) {
   if @is_friends_log {
     leave_friends_log()
