@@ -1,8 +1,30 @@
 // What holds of the page as a whole. Each part's own tests are beside it.
 import test_tabs { css, open_tab, wait }
-import ./helpers { angle, load, open_page, toss_on_a_guess }
+import ./helpers {
+  angle, clue, ingot, load, log_times, open_page, point_to, time_from, toss_on_a_guess, twin,
+}
 
 with test_tabs
+
+test "the README's first log plays as it's shown" {
+  set_time_limit(120s)
+  tab = open_page(window: (1366, 900))
+  expect clue(tab).starts_with("Log 1 has been doctored. It hides 1 plug ")
+  time_from(tab, "A")
+  expect log_times(tab) == ["A", "10.698 s"] and tab.texts(css(".gap")) == ["164 ms slow"]
+  time_from(tab, "C")
+  expect log_times(tab) == ["A", "10.698 s", "C", "10.254 s"]
+  ring = tab.bounding_box(css(".crossing"))
+  expect tab.bounding_boxes(css(".trails > :nth-child(5) .bead")).any(bead => bead.overlaps(ring))
+  point_to(tab, ingot(tab, 5, 7))
+  tab.pointer_down()
+  tab.pointer_up()
+  expect twin(tab) == [(5, 7)] and tab.texts(css(".gap")) == ["in step", "in step"]
+  expect tab.texts(css(".advice"))[0].ends_with("Toss it!")
+  tab.click("Toss the caber")
+  wait(9s)
+  expect tab.is_visible("They turned as one!") and tab.is_visible("You earned 9 points.")
+}
 
 test "the help opens and closes" {
   tab = open_tab("/")
